@@ -1,0 +1,24 @@
+# Notes
+
+## Open questions about the spec
+- **What counts as acknowledging?** Saving a batch and saying so can't be one step. A crash between
+  the two leaves that one batch held, whole, without its line printed. The next `ingest`
+  acknowledges it, and doesn't store it again.
+- **What is a screw that passed and was then loosened?** The spec has only pass and reject. It would
+  be unsafe to call it passed, so its verdict is `loose`. It isn't listed as rejected.
+- **What makes two rundowns the same?** The spec gives them no id. They're the same if their screw,
+  time, result, torque and angle all are. Two that differ in any of those are both kept.
+- **What does "between" mean when times tie?** Strictly between, so a loosening at the same instant
+  as the rejection or the re-tightening clears nothing.
+- **Can the nutrunners' clocks be trusted?** We assume so, since nothing else orders rundowns that
+  arrive out of order. A time far in the future is accepted, and counts as the screw's latest.
+- **When is a shift?** The spec doesn't say, so `export` takes its start and its end.
+
+## Rules that must always hold
+1. A rejected screw stays rejected until it has been loosened, by a negative angle, and then
+   tightened again. Nothing else clears a rejection.
+2. A screw never shows as passed unless its latest tightening passed and it wasn't loosened since.
+3. A screw's verdict depends only on its own rundowns, and not on the order they arrived in.
+4. After any crash, every acknowledged rundown is there, once, however often it was sent.
+5. A batch is kept whole or not at all, and nothing is kept of one that was refused.
+6. Angles are kept exactly, in hundredths of a degree, and adding up a screw's never overflows.
