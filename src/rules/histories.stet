@@ -1,0 +1,69 @@
+// Every screw's rundowns, each held once.
+pub module
+
+import ./rundown { Rundown }
+import ./verdict { Verdict }
+
+// A stray space would file a rejection under a screw that nobody asks about.
+pub type Screw = Text where is_screw_name(it), "isn't a screw's name"
+
+pub fn is_screw_name(name: Str) -> Bool {
+  not name.is_empty() and name.trim() == name and not name.chars.any(c => c.is_unsafe_to_print())
+}
+
+pub data Entry { screw: Screw, rundown: Rundown }
+
+pub type Histories { by_screw: Map<Screw, Set<Rundown>> }
+
+pub fn Histories.new() -> Histories {
+  claim every entry: Entry { not result.has(entry) }
+
+  Histories { by_screw: Map() }
+}
+
+pub fn Histories.has(self, entry: Entry) -> Bool {
+  @by_screw.get(entry.screw) is some(rundowns) and rundowns.has(entry.rundown)
+}
+
+pub fn Histories.add(edit self, entry: Entry) {
+  // This entry is gained, and no other is gained or lost.
+  claim every other: Entry { @has(other) == (other == entry or (old self).has(other)) }
+
+  // No other screw's history or verdict changes.
+  claim every screw: Screw {
+    if screw != entry.screw {
+      @rundowns(screw) == (old self).rundowns(screw)
+        and @verdict(screw) == (old self).verdict(screw)
+    }
+  }
+
+  @by_screw.get_or_insert(entry.screw, Set()).add(entry.rundown)
+}
+
+// Returns the screw's rundowns in the order they arrived, which is none for an unknown screw.
+pub fn Histories.rundowns(self, screw: Screw) -> List<Rundown> {
+  claim every rundown: Rundown {
+    result.count(each => each == rundown) == if @has(Entry { screw, rundown }) { 1 } else { 0 }
+  }
+
+  rundowns = @by_screw.get(screw) else return []
+  rundowns.keys()
+}
+
+pub fn Histories.verdict(self, screw: Screw) -> Verdict { verdict.judge(@rundowns(screw)) }
+
+// Returns the screws in the order they first arrived.
+pub fn Histories.screws(self) -> List<Screw> {
+  claim every entry: Entry {
+    if @has(entry) { result.has(entry.screw) }
+  }
+
+  @by_screw.keys()
+}
+
+// Returns the screws that are still rejected, by name.
+pub fn Histories.rejected(self) -> List<Screw> {
+  claim every screw: Screw { result.has(screw) == (@verdict(screw) is :rejected) }
+
+  @screws().filter(screw => @verdict(screw) is :rejected).sorted()
+}
