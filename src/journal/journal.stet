@@ -1,0 +1,84 @@
+// Keeps the histories in a folder, as a write-ahead log. A batch is one record of the log, so a
+// crash leaves all of it or none.
+pub module
+
+import bytes { Bytes }
+import error
+import io
+import rules/histories { Entry, Histories }
+import server/wal
+
+const log_name = "rundowns"
+
+// A batch, or one screw's part of a checkpoint.
+data Record { entries: List<Entry> }
+
+Record is Bytes { is_saved = true }
+
+// Rundowns that have been read but not kept. It ends in `Journal.commit` or in `abandon`.
+pub unique type Batch { entries: Set<Entry>, size: Size } must finish
+
+pub fn Batch.new() -> Batch { Batch { entries: Set(), size: 0 } }
+
+pub fn Batch.add(edit self, entry: Entry) {
+  @entries.add(entry)
+  @size += 1
+}
+
+pub fn Batch.abandon(take self) { Batch { .. } = take self }
+
+// The acknowledgment of a batch. Only `Journal.commit` can make one.
+pub type Receipt { pub readonly added: Int, pub readonly repeated: Int }
+
+pub unique type Journal { log: wal.BlockingLog, held: Histories, lock: io.Lock }
+
+// Opens the folder for writing, once no other run is using it, and recovers from any crash. The
+// folder is made if it's missing.
+pub fn open(folder: Path) -> Journal {
+  io.make_folders(folder)
+  lock = io.lock("{folder}/")
+  var held = Histories.new()
+  log = wal.open_blocking(folder, log_name, record => replay(edit held, record))
+  Journal { log, held, lock }
+}
+
+// Returns what the folder holds, without changing it. It waits for a writer to finish, so that it
+// can't see a batch that's then taken back.
+pub fn read(folder: Path) -> Histories {
+  _lock = io.lock("{folder}/", shared: true)
+  var held = Histories.new()
+  wal.read(folder, log_name, record => replay(edit held, record))
+  held
+}
+
+fn replay(edit held: Histories, saved: [u8]) -> Bool {
+  record = bytes.try_decode<Record>(saved) else return false
+  for entry in record.entries { held.add(entry) }
+  true
+}
+
+// Returns once all of the batch would survive a power loss.
+pub fn Journal.commit(edit self, take batch: Batch) -> Receipt {
+  Batch { entries, size } = take batch
+
+  // After a crash, even the repeats may not be safe on disk until the log has been repaired.
+  if not @log.repair() {
+    fail error.other("the journal can't be repaired, as on a full disk")
+  }
+
+  record = Record { entries: entries.keys().filter(entry => not @held.has(entry)) }
+  if not record.entries.is_empty() { @log.append(bytes.encode(record)) }
+  for entry in record.entries { @held.add(entry) }
+  Receipt { added: record.entries.size, repeated: size - record.entries.size }
+}
+
+// Rewrites the log as every screw's history, if it has grown enough. If that fails, the old log
+// stays in use.
+pub fn Journal.checkpoint_if_due(edit self) {
+  @log.checkpoint_if_due(put => {
+    for screw in @held.screws() {
+      entries = @held.rundowns(screw).map(rundown => Entry { screw, rundown })
+      put(bytes.encode(Record { entries }))
+    }
+  })
+}
