@@ -59,6 +59,15 @@ fn replay(edit held: Histories, saved: [u8]) -> Bool {
 
 // Returns once all of the batch would survive a power loss.
 pub fn Journal.commit(edit self, take batch: Batch) -> Receipt {
+  // A commit adds the batch's rundowns and nothing else. If it fails, it adds nothing.
+  claim every entry: Entry {
+    @held.has(entry) == ((old @held).has(entry) or (succeeds and (old batch.entries).has(entry)))
+  }
+
+  // Nothing new is acknowledged until the log has confirmed it, and a batch is never split.
+  claim if succeeds and result.added > 0 { wal.BlockingLog.append returned _ }
+  claim wal.BlockingLog.append.calls.size <= 1
+
   Batch { entries, size } = take batch
 
   // After a crash, even the repeats may not be safe on disk until the log has been repaired.

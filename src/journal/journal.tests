@@ -1,4 +1,5 @@
-import system { FakeDisk }
+import sim
+import system { FakeDisk, FakeLog }
 import rules/histories { Screw }
 import rules/rundown { Angle, Rundown }
 
@@ -55,4 +56,69 @@ test "a record that isn't ours is damage, and isn't skipped" {
   }
 
   expect read("store") fails error.Error { cause: :damaged, .. }
+}
+
+// They overlap, so that a later batch depends on what recovery found of an earlier one.
+fn overlapping_batches() -> List<List<Entry>> {
+  [
+    [entry("a", 1), entry("b", 1)],
+    [entry("a", 1), entry("a", 2), entry("c", 1)],
+    [entry("b", 2), entry("d", 1)],
+  ]
+}
+
+// Commits the batches in turn with checkpoints between them, and logs each acknowledgment.
+fn commit_with_checkpoints() {
+  var journal = open("store")
+  journal.log.set_checkpoint_size(1)
+  for number, entries in overlapping_batches() {
+    _ = journal.commit(batch_of(entries))
+    Log.line("acknowledged {number}")
+    journal.checkpoint_if_due()
+  }
+}
+
+fn first_batches(count: Int) -> Set<Entry> {
+  Set.of(overlapping_batches().first_items(count).flat_map(entries => entries))
+}
+
+// The store has to hold the acknowledged batches, and at most the whole of the next one.
+fn check_recovery(acknowledged: Int) {
+  _ = open("store")
+  expect stored() == first_batches(acknowledged) or stored() == first_batches(acknowledged + 1)
+
+  commit_with_checkpoints()
+  expect stored() == first_batches(3)
+}
+
+fn count_acknowledged(lines: [Text]) -> Int {
+  [0, 1, 2].count(number => lines.has("acknowledged {number}"))
+}
+
+test "a checkpoint replaces the log, and keeps every history" {
+  commit_with_checkpoints()
+  expect stored() == first_batches(3)
+
+  // A checkpoint has a record for each screw, so no record is the first batch any more.
+  wal.read("store", log_name, saved => {
+    expect bytes.try_decode<Record>(saved) != Record { entries: overlapping_batches()[0] }
+    true
+  })
+}
+
+test "a power loss at any write keeps the acknowledged batches" with Log = FakeLog.new() {
+  changes = each(0..60)
+  Disk.power_loss_after = changes
+  commit_with_checkpoints() catch _ {}
+  acknowledged = count_acknowledged(Log.lines)
+  if changes == 59 { expect acknowledged == 3 }  // So every write has been tried.
+
+  Disk.restart(each(0..10))
+  check_recovery(acknowledged)
+}
+
+test "kills and disk faults keep the acknowledged batches" with Log = FakeLog.new() {
+  simulate(() => sim.with_crashes(() => commit_with_checkpoints() catch _ {}))
+  Disk.restart(Sim.below(9))
+  check_recovery(count_acknowledged(Log.lines))
 }
