@@ -6,6 +6,9 @@ folder src/rules restricted
 // The store's files and crash recovery.
 folder src/journal trusted
 
+// What the commands read and print.
+folder src/command trusted
+
 // All that this program may access. If its code needs more, stet check says what to add.
 limits src/main.stet
   may read args

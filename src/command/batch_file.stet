@@ -1,0 +1,65 @@
+// Reads the CSV files that the line controller drops.
+import csv
+import time
+import journal/journal { Batch }
+import rules/histories { Entry, Screw }
+import rules/rundown { Angle, Outcome, Rundown, Torque }
+
+pub data BadBatch { reason: Text }
+
+const columns: List<Text> = ["screw", "time", "result", "torque", "angle"]
+
+// Adds the file's rundowns to the batch. If it fails, the batch holds only some of them.
+pub fn read_into(edit batch: Batch, contents: [u8]) {
+  // A line that was cut short can still look right, as an angle of 12 does in place of 125.
+  if not contents.ends_with("\n") {
+    fail BadBatch { reason: "it doesn't end with a line break, so it may be half written" }
+  }
+
+  text = contents.utf8() else fail BadBatch { reason: "it isn't UTF-8" }
+  read_rows(edit batch, text) catch csv.ParseError(e) {
+    fail BadBatch { reason: "line {e.line}: {e.kind.message()}" }
+  }
+}
+
+fn read_rows(edit batch: Batch, text: Str) {
+  var reader = csv.named_reader(text, ',')
+  if columns.first_where(name => not reader.names.has(name)) is some(name) {
+    fail BadBatch { reason: "the header has no column called {name}" }
+  }
+
+  while reader.next() {
+    entry = read_entry(reader) catch problem {
+      fail BadBatch { reason: "line {reader.line}: {problem.message}" }
+    }
+
+    batch.add(entry)
+  }
+}
+
+table BadCell | message: Str {
+  screw       | "the screw has to have a name, with no control characters and no space around it"
+  time        | "the time has to be like 2027-01-07T06:00:00Z, with its zone"
+  outcome     | "the result has to be pass, reject or loosen"
+  torque      | "the torque has to be a number in range, with at most 3 decimals"
+  angle       | "the angle has to be a number in range, with at most 2 decimals"
+}
+
+fn read_entry(row: csv.Reader) -> Entry {
+  screw = Screw.of(Text(cell(row, "screw"))) else fail BadCell.screw
+  moment = time.parse(cell(row, "time")) else fail BadCell.time
+  outcome = Outcome.from_name(cell(row, "result")) else fail BadCell.outcome
+
+  // A loosening has no final torque, so it may leave that cell empty.
+  torque = Torque.read(cell(row, "torque"))
+  if torque is none and not (outcome is :loosen and cell(row, "torque").is_empty()) {
+    fail BadCell.torque
+  }
+
+  angle = Angle.read(cell(row, "angle")) else fail BadCell.angle
+  Entry { screw, rundown: Rundown { time: moment, outcome, torque, angle } }
+}
+
+fn cell(row: csv.Reader, column: Str) -> Str {
+  row.get(column) else panic("the header was checked for every column")
+}

@@ -1,0 +1,66 @@
+const header = "screw,time,result,torque,angle\n"
+
+// Returns why the file is refused, or none if it isn't.
+fn refusal(contents: [u8]) -> Text? {
+  var batch = Batch.new(), reason: Text? = none
+  read_into(edit batch, contents) catch e { reason = e.reason }
+  batch.abandon()
+  reason
+}
+
+fn first_entry(text: Str) -> Entry {
+  var reader = csv.named_reader(text, ',')
+  expect reader.next()
+  read_entry(reader)
+}
+
+test "columns are found by name, and numbers are exact" {
+  entry = first_entry(
+    "angle,tool,torque,result,time,screw\n-0.29,7,,loosen,1970-01-01T01:00:05+01:00,A\n"
+  )
+  expect entry.screw == "A" and entry.rundown.angle.units == -29
+  expect entry.rundown
+    == Rundown { time: Moment.from_seconds(5), outcome: :loosen, torque: none, angle: -0.29 }
+}
+
+test "a header alone, a byte-order mark and CR LF are fine" {
+  expect refusal(header) is none
+  expect refusal("\u{feff}screw,time,result,torque,angle\r\nA,2027-01-07T06:00:00Z,pass,1,2\r\n")
+    is none
+}
+
+test "a bad cell is refused with its line" {
+  (row, problem) = each(
+    (",2027-01-07T06:00:00Z,pass,1,2", BadCell.screw),
+    ("A ,2027-01-07T06:00:00Z,pass,1,2", BadCell.screw),
+    ("A,2027-01-07T06:00:00,pass,1,2", BadCell.time),
+    ("A,2027-02-30T06:00:00Z,pass,1,2", BadCell.time),
+    ("A,2027-01-07T06:00:00Z,ok,1,2", BadCell.outcome),
+    ("A,2027-01-07T06:00:00Z,pass,,2", BadCell.torque),
+    ("A,2027-01-07T06:00:00Z,loosen,x,2", BadCell.torque),
+    ("A,2027-01-07T06:00:00Z,pass,1.0001,2", BadCell.torque),
+    ("A,2027-01-07T06:00:00Z,loosen,1,", BadCell.angle),
+    ("A,2027-01-07T06:00:00Z,loosen,1,-0.004", BadCell.angle),
+    ("A,2027-01-07T06:00:00Z,pass,1,92233720368547758.08", BadCell.angle),
+  )
+
+  expect refusal("{header}B,2027-01-07T06:00:00Z,pass,1,2\n{row}\n") == "line 3: {problem.message}"
+}
+
+test "a file that isn't a batch is refused" {
+  expect refusal("screw,time,result,angle\n") == "the header has no column called torque"
+  expect refusal([0xff, '\n']) == "it isn't UTF-8"
+  expect refusal("{header}A,B\n") is some(reason) and reason.starts_with("line 2: ")
+}
+
+test "a file that's cut inside a line is refused" {
+  whole = "{header}A,2027-01-07T06:00:00Z,pass,1,125\n"
+  size = each(0..whole.size)
+  expect (refusal(whole.bytes[..size]) is none) == (size == header.size)
+}
+
+test "a damaged byte never causes a panic" (position: u8, byte: u8) {
+  var contents = concat([header, "\"A\",2027-01-07T06:00:00.5+01:00,reject,1.5,-1e3\n"])
+  contents[Int(position) % contents.size] = byte
+  _ = refusal(contents)
+}
