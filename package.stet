@@ -11,4 +11,5 @@ folder src/command trusted
 
 // All that this program may access. If its code needs more, stet check says what to add.
 limits src/main.stet
-  may read args
+  may edit $1
+  may read $2

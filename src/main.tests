@@ -1,81 +1,94 @@
-// These tests run the real main on a simulated machine. Add your spec's examples here.
-import tasks
-import server/scenarios { CommandResult, check_concurrent, run_command, start_command }
+// These tests run the real main on a simulated machine.
+import server/scenarios { CommandResult, read_file, run_command, write_file }
 
-// Runs a test's commands on a machine that starts with these files.
+const header = "screw,time,result,torque,angle\n"
+
+const early = """
+  screw,time,result,torque,angle
+  A,2027-01-07T06:00:00Z,reject,8.1,41.5
+  A,2027-01-07T06:02:00Z,pass,12,90.25
+  B,2027-01-07T06:01:00Z,reject,7.9,38
+
+  """
+
+// It has the loosening that belongs between A's two tightenings, and repeats B's rundown.
+const late = """
+  screw,time,result,torque,angle
+  A,2027-01-07T06:01:00Z,loosen,,-360
+  B,2027-01-07T07:01:00+01:00,reject,7.900,38.00
+  C,2027-01-07T14:00:00Z,pass,12.1,88
+
+  """
+
+fn with_no_store(scene: fn()) {
+  files: [(Str, [u8])] = [("early/1.csv", early), ("late/2.csv", late), ("idle/readme", "")]
+  scenarios.run(main, autostart: false, files: files, scene)
+}
+
 fn with_tool(scene: fn()) {
-  scenarios.run(main, autostart: false, files: [("in", "a\nb\n")], scene)
-}
-
-// Commands that may run at the same time on the same files. List every command that writes, and one
-// that reads. The test pauses one command at each of its file operations in turn, and runs the
-// other meanwhile. If two runs never share a file, delete this table and its test.
-table Concurrent | arguments: Str {
-  read           | "in"
-}
-
-test "two commands at once act as if one ran after the other" (
-  first: Concurrent,
-  second: Concurrent,
-) with scenarios {
-  // `busy` lists the messages with which a command refuses to run beside another on purpose.
-  with_tool(() => check_concurrent(first.arguments, second.arguments, busy: ["it's busy"]))
-}
-
-// A test like this one suits a command that writes files. It tries a kill, a power loss and a
-// failing disk at each of the command's file operations, and then runs the command again. `reads`
-// are commands that print the state. Without them, it compares the files.
-//
-//   test "whatever fails, the state is the old one or the new one" with scenarios {
-//     with_tool(() => check_all_or_nothing("append in c", reads: ["show c"]))
-//   }
-
-// The generated input uses only a few words, so that the same word often appears more than once.
-table Word | text: Str {
-  a        | "a"
-  b        | "b"
-  blank    | ""
-}
-
-// Replace this with a model of your spec: work out the answer in a slow and obvious way, and
-// compare the whole output.
-test "matches a simple model" (words: List<Word>, ends_with_newline: Bool) with scenarios {
-  var input = words.map(word => word.text).join("\n")
-  if ends_with_newline { input += "\n" }
-  expected = input  // Compute this from `words`, as the spec describes.
-  with_tool(() => {
-    expect run_command("", input: input) == CommandResult { stdout: expected }
+  with_no_store(() => {
+    expect run_command("ingest store idle") == CommandResult {}
+    scene()
   })
 }
 
-// Changes one byte of a valid input, or truncates the input there. A loop that stops making
-// progress runs into the limits and fails this test.
-test "damaged input doesn't hang the program" (position: u16, new_byte: u8?) {
-  var input = copy "a\nb\n".bytes  // Use an input that has every part of your format in it.
-  index = Int(position) % input.size
-  if new_byte is some(byte) { input[index] = byte } else { input.truncate(index) }
-  _ = tasks.isolated(
-    limits: tasks.Limits { cpu: :total(1s), memory: 1 << 28 },
-    () => echo.process(input).size,
-  )
+// Returns the output of a command that has to succeed without a complaint.
+fn output(arguments: Str) -> Text {
+  ran = run_command(arguments)
+  expect ran.exit_code == 0 and ran.stderr == ""
+  ran.stdout
 }
 
-// Write one line for each case. Keep long output in a file:
-// `const expected: [u8] = embed "../test/a.out"`.
-test "the spec's examples, and each exit code" with scenarios {
+test "a batch is acknowledged, and counts once however often it's sent" with scenarios {
   with_tool(() => {
-    expect run_command("in") == CommandResult { stdout: "a\nb\n" }
-    expect run_command("x")
-      == CommandResult { exit_code: 2, stderr: "program: \"x\": no such file or folder\n" }
-    expect run_command("--help").stdout.contains("usage")
+    expect output("ingest store early") == "acknowledged 1.csv: 3 new, 0 already held\n"
+    expect output("ingest store early") == "acknowledged 1.csv: 0 new, 3 already held\n"
+    expect output("ingest store late") == "acknowledged 2.csv: 2 new, 1 already held\n"
+    expect read_file("early/1.csv") == early
   })
 }
 
-// To choose another code, print with `io.write_stdout`.
-test "a reader that goes away ends the tool with 141" with scenarios {
+test "a bad batch is abandoned whole, and doesn't hold up the next" with scenarios {
   with_tool(() => {
-    process = start_command("in")
-    process.close_output()
-    expect process.wait_for_exit(1m) == 141
+    write_file("early/0.csv", "{early}C,2027-01-07T06:00:00Z,maybe,1,2\n")
+    expect run_command("ingest store early") == CommandResult {
+      exit_code: 1,
+      stdout: "acknowledged 1.csv: 3 new, 0 already held\n",
+      stderr: "rundown: 0.csv was refused: line 5: the result has to be pass, reject or loosen\n",
+    }
+  })
+}
+
+test "a batch that's still being written loses nothing" with scenarios {
+  with_tool(() => {
+    write_file("in/1.csv", early[..early.size - 2])
+    expect run_command("ingest store in").exit_code == 1
+    write_file("in/1.csv", early.lines().first_items(2).join("\n") + "\n")
+    expect output("ingest store in") == "acknowledged 1.csv: 1 new, 0 already held\n"
+    write_file("in/1.csv", early)
+    expect output("ingest store in") == "acknowledged 1.csv: 2 new, 1 already held\n"
+  })
+}
+
+test "only visible .csv files are batches" with scenarios {
+  with_tool(() => {
+    for name in ["1.csv.tmp", ".2.csv", "3.CSV"] { write_file("in/{name}", header) }
+    expect output("ingest store in") == "acknowledged 3.CSV: 0 new, 0 already held\n"
+  })
+}
+
+test "a missing inbox is an error" with scenarios {
+  with_tool(() => {
+    expect run_command("ingest store nowhere")
+      == CommandResult { exit_code: 2, stderr: "rundown: \"nowhere\": no such file or folder\n" }
+  })
+}
+
+test "writing to a new store is pointed out, in case its name was mistyped" with scenarios {
+  with_no_store(() => {
+    expect run_command("ingest store early") == CommandResult {
+      stdout: "acknowledged 1.csv: 3 new, 0 already held\n",
+      stderr: "journal: rundowns wasn't in store, so a new empty one was created there\n",
+    }
   })
 }

@@ -1,0 +1,51 @@
+// Feeds a folder of batch files to the journal.
+pub module
+
+import io
+import printf
+import journal/journal { Batch, Journal, Receipt }
+import ./batch_file { BadBatch }
+
+// Returns whether every batch was acknowledged. A bad batch doesn't hold up the others, but a
+// journal that can't be written ends the run.
+//
+// The inbox is only read. Moving a file away would lose any rows that were still being added to
+// it, whereas reading it again does no harm.
+pub fn run(store: Path, inbox: Path) -> Bool {
+  names = io.list_names(inbox).filter(name => is_batch_name(name))
+  var engine = journal.open(store), is_all_kept = true
+  for name in names {
+    shown_name = printf.replace_control_chars(name)
+    batch = read_batch("{inbox}/{name}") catch bad {
+      io.print_error("rundown: {shown_name} was refused: {bad.reason}")
+      is_all_kept = false
+      continue
+    }
+
+    acknowledge(shown_name, engine.commit(batch))
+    engine.checkpoint_if_due()
+  }
+
+  is_all_kept
+}
+
+// The controller can write a batch under any other name, and rename it once it's complete.
+fn is_batch_name(name: Str) -> Bool {
+  name.lower_ascii().ends_with(".csv") and not name.starts_with(".")
+}
+
+fn read_batch(file: Path) -> Batch {
+  contents = io.read(file) catch e { fail BadBatch { reason: "{e}" } }
+  var batch = Batch.new()
+  batch_file.read_into(edit batch, contents) catch bad {
+    batch.abandon()
+    fail bad
+  }
+
+  batch
+}
+
+// This isn't buffered, so that a crash can leave at most one batch kept but unacknowledged.
+fn acknowledge(name: Str, receipt: Receipt) {
+  io.write_stdout("acknowledged {name}: {receipt.added} new, {receipt.repeated} already held\n")
+}
