@@ -92,3 +92,43 @@ test "writing to a new store is pointed out, in case its name was mistyped" with
     }
   })
 }
+
+test "a loosening that arrives late clears the rejection before it" with scenarios {
+  with_tool(() => {
+    _ = output("ingest store early")
+    expect output("rejected store") == "A\nB\n"
+    expect output("history store A") == """
+      A: rejected
+      2027-01-07T06:00:00.000Z  reject    8.100 Nm     41.50 deg  open
+      2027-01-07T06:02:00.000Z  pass     12.000 Nm     90.25 deg
+      total angle: 131.75 deg
+
+      """
+
+    _ = output("ingest store late")
+    expect output("rejected store") == "B\n"
+    expect output("history store A") == """
+      A: passed
+      2027-01-07T06:00:00.000Z  reject    8.100 Nm     41.50 deg  superseded
+      2027-01-07T06:01:00.000Z  loosen           -   -360.00 deg
+      2027-01-07T06:02:00.000Z  pass     12.000 Nm     90.25 deg
+      total angle: -228.25 deg
+
+      """
+  })
+}
+
+test "an unknown screw has no verdict" with scenarios {
+  with_tool(() => {
+    expect run_command("history store Z")
+      == CommandResult { exit_code: 1, stderr: "rundown: there are no rundowns for Z\n" }
+  })
+}
+
+test "a mistyped store isn't taken for one with no rejections" with scenarios {
+  with_tool(() => {
+    expect output("rejected store") == ""
+    ran = run_command("rejected {each("stor", "early")}")
+    expect ran.exit_code == 2 and ran.stdout == ""
+  })
+}

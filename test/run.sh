@@ -28,6 +28,19 @@ END
 expect_exit 0 "$PROGRAM" ingest store inbox
 expect_text out 'acknowledged 0600.csv: 3 new, 0 already held'
 
+expect_exit 0 "$PROGRAM" rejected store
+printf 'door-1\ndoor-2\n' | diff - out
+
+cat > inbox/0605.csv <<END
+screw,time,result,torque,angle
+door-1,2027-01-07T06:01:00Z,loosen,,-360
+END
+expect_exit 0 "$PROGRAM" ingest store inbox
+expect_exit 0 "$PROGRAM" history store door-1
+expect_text out 'door-1: passed'
+expect_text out 'total angle: -228.25 deg'
+expect_exit 1 "$PROGRAM" history store door-3
+
 # Neither a folder nor a pipe may stall the other batches.
 mkdir inbox/folder.csv
 mkfifo inbox/pipe.csv

@@ -13,6 +13,11 @@ pub type Outcome = pass | reject | loosen
 // A rundown has no id, so two of one screw are the same rundown if all of their fields are equal.
 pub data Rundown { time: Moment, outcome: Outcome, torque: Torque?, angle: Angle }
 
+// Sorts by time, and then by the other fields, so that not even a tie shows the order of arrival.
+pub fn Rundown.sort_key(self) -> (Moment, Int, Angle, Bool, Torque) {
+  (@time, Int(@outcome), @angle, @torque is not none, @torque else 0)
+}
+
 pub fn Rundown.is_tightening(self) -> Bool {
   claim result == (@outcome is :pass | :reject)
 
