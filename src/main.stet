@@ -3,18 +3,26 @@ import cli
 import error
 import io
 import system
+import time
 import command/ingest
 import command/reports
 import journal/journal
-import rules/histories { Screw }
+import rules/histories { Screw, Shift }
 
 // Keeps each screw's rundowns and verdict in the folder STORE.
 type Command =
   | ingest(store: cli.File, inbox: cli.File)  // keep the batches that are in the folder INBOX
   | history(store: cli.File, screw: Screw)    // show a screw's verdict and all of its rundowns
   | rejected(store: cli.File)                 // list the screws that are still rejected
+  | export(store: cli.File, ShiftOptions)     // print a shift's rundowns as CSV
+
+data ShiftOptions {
+  from: time.Timestamp,  // the shift's start, as in 2027-01-07T06:00:00+01:00
+  to: time.Timestamp,    // its end, which belongs to the next shift
+} where from < to, "--from has to be before --to"
 
 Command is cli.Cli
+ShiftOptions is cli.Cli { from as "--from TIME", to as "--to TIME" }
 
 fn run(command: Command) -> u8 {
   match command {
@@ -25,6 +33,10 @@ fn run(command: Command) -> u8 {
       io.write_stdout(text)
     }
     :rejected(store) => io.write_stdout(reports.rejected(journal.read(store.path())))
+    :export(store, options) => {
+      shift = Shift { start: options.from.moment(), end: options.to.moment() }
+      io.write_stdout(reports.export(journal.read(store.path()), shift))
+    }
   }
 
   0

@@ -132,3 +132,37 @@ test "a mistyped store isn't taken for one with no rejections" with scenarios {
     expect ran.exit_code == 2 and ran.stdout == ""
   })
 }
+
+const export_header = "screw,time,result,torque,angle,rejection,verdict\n"
+const export_all = "export store --from 0000-01-01T00:00:00Z --to 9999-01-01T00:00:00Z"
+
+test "a shift has its start but not its end, and today's verdicts" with scenarios {
+  with_tool(() => {
+    _ = output("ingest store late")
+    _ = output("ingest store early")
+    expect output("export store --from 2027-01-07T07:00:00+01:00 --to 2027-01-07T06:02:00Z") == """
+      screw,time,result,torque,angle,rejection,verdict
+      A,2027-01-07T06:00:00.000Z,reject,8.100,41.50,superseded,passed
+      "A","2027-01-07T06:01:00.000Z","loosen","","-360.00","","passed"
+      B,2027-01-07T06:01:00.000Z,reject,7.900,38.00,open,rejected
+
+      """
+    expect output("export store --from 2028-01-01T00:00:00Z --to 2028-01-02T00:00:00Z")
+      == export_header
+  })
+}
+
+test "a shift can't end before it starts" with scenarios {
+  with_tool(() => {
+    ran = run_command("export store --from 2027-01-07T22:00:00Z --to 2027-01-07T06:00:00Z")
+    expect ran.exit_code == 2 and ran.stderr.contains("--from has to be before --to")
+  })
+}
+
+test "a screw's name can't run as a formula in a spreadsheet" with scenarios {
+  with_tool(() => {
+    write_file("in/1.csv", "{header}=1+1,2027-01-07T06:00:00Z,pass,1,2\n")
+    _ = output("ingest store in")
+    expect output(export_all).lines()[1].contains("'=1+1")
+  })
+}

@@ -41,6 +41,9 @@ expect_text out 'door-1: passed'
 expect_text out 'total angle: -228.25 deg'
 expect_exit 1 "$PROGRAM" history store door-3
 
+expect_exit 0 "$PROGRAM" export store --from 2027-01-07T06:00:00Z --to 2027-01-07T14:00:00Z
+expect_text out 'door-2,2027-01-07T06:00:30.000Z,reject,7.900,38.00,open,rejected'
+
 # Neither a folder nor a pipe may stall the other batches.
 mkdir inbox/folder.csv
 mkfifo inbox/pipe.csv

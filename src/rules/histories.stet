@@ -67,3 +67,16 @@ pub fn Histories.rejected(self) -> List<Screw> {
 
   @screws().filter(screw => @verdict(screw) is :rejected).sorted()
 }
+
+// A shift includes its start but not its end, so that no rundown is in two shifts.
+pub data Shift { start: Moment, end: Moment }
+
+// Returns the screw's rundowns during the shift.
+pub fn Histories.during(self, screw: Screw, shift: Shift) -> List<Rundown> {
+  claim every rundown: Rundown {
+    result.has(rundown)
+      == (@has(Entry { screw, rundown }) and shift.start <= rundown.time < shift.end)
+  }
+
+  @rundowns(screw).filter(rundown => shift.start <= rundown.time < shift.end)
+}
