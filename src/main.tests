@@ -1,5 +1,9 @@
 // These tests run the real main on a simulated machine.
-import server/scenarios { CommandResult, read_file, run_command, write_file }
+import csv
+import server/scenarios {
+  CommandResult, check_all_or_nothing, check_concurrent, power_loss, read_file, run_command,
+  set_disk_fault, write_file,
+}
 
 const header = "screw,time,result,torque,angle\n"
 
@@ -164,5 +168,129 @@ test "a screw's name can't run as a formula in a spreadsheet" with scenarios {
     write_file("in/1.csv", "{header}=1+1,2027-01-07T06:00:00Z,pass,1,2\n")
     _ = output("ingest store in")
     expect output(export_all).lines()[1].contains("'=1+1")
+  })
+}
+
+// There are few screws and times, so that repeats and ties are common.
+table Turn | result: Str | angle: Str {
+  pass     | "pass"      | "90.00"
+  reject   | "reject"    | "-0.50"
+  loosen   | "loosen"    | "-0.01"
+  slip     | "loosen"    | "0.00"
+}
+
+type Name = a | b
+type Second = Int where 0 <= it <= 5
+data Sent { screw: Name, second: Second, turn: Turn }
+
+fn Sent.line(self) -> Text {
+  "{@screw},2027-01-07T06:00:0{@second}.000Z,{@turn.result},1.000,{@turn.angle}"
+}
+
+// The model is written from the words of SPEC.md and NOTES.md, and calls nothing of the program's.
+fn model_is_open(sent: Sent, all: [Sent]) -> Bool {
+  own = all.filter(other => other.screw == sent.screw)
+  sent.turn is :reject and not own.any(middle => own.any(last => {
+    middle.turn is :loosen
+      and last.turn is :pass | :reject
+      and sent.second < middle.second < last.second
+  }))
+}
+
+fn model_verdict(screw: Name, all: [Sent]) -> Str {
+  own = all.filter(sent => sent.screw == screw)
+  if own.any(sent => model_is_open(sent, all)) { return "rejected" }
+  is_tight = own.any(sent => {
+    sent.turn is :pass
+      and not own.any(other => other.turn is :loosen and other.second >= sent.second)
+  })
+
+  if is_tight { "passed" } else { "loose" }
+}
+
+fn model_row(sent: Sent, all: [Sent]) -> Text {
+  state = if sent.turn is not :reject {
+    ""
+  } else if model_is_open(sent, all) {
+    "open"
+  } else {
+    "superseded"
+  }
+
+  "{sent.line()},{state},{model_verdict(sent.screw, all)}"
+}
+
+test "every report matches a plain model" (first: List<Sent>, second: List<Sent>) with scenarios {
+  with_tool(() => {
+    for batch in [first, second] {
+      write_file("in/1.csv", header + batch.map(sent => "{sent.line()}\n").join(""))
+      _ = output("ingest store in")
+    }
+
+    all = Set.of(first + second).keys()
+    rows = csv.rows(output(export_all), ',')[1..].map(row => row.join(","))
+    expect rows.sorted() == all.map(sent => model_row(sent, all)).sorted()
+
+    var rejected = ""
+    for screw in Name.all {
+      count = all.count(sent => sent.screw == screw)
+      if count == 0 { continue }
+      lines = output("history store {screw}").lines().map(line => Text(line))
+      expect lines[0] == "{screw}: {model_verdict(screw, all)}" and lines.size == count + 2
+      if model_verdict(screw, all) == "rejected" { rejected.add("{screw}\n") }
+    }
+
+    expect output("rejected store") == rejected
+  })
+}
+
+table Concurrent | arguments: Str {
+  early          | "ingest store early"
+  late           | "ingest store late"
+  history        | "history store A"
+}
+
+test "two commands at once act as if one ran after the other" with scenarios {
+  set_time_limit(120s)
+  first = each(Concurrent.all)
+  second = each(Concurrent.all)
+  with_tool(() => check_concurrent(first.arguments, second.arguments, reads: [export_all]))
+}
+
+test "whatever fails, a batch is kept whole or not at all" with scenarios {
+  with_tool(() => {
+    _ = output("ingest store early")
+    check_all_or_nothing("ingest store late", reads: [export_all])
+  })
+}
+
+test "whatever fails, a new store keeps each batch that it acknowledged" with scenarios {
+  with_no_store(() => {
+    write_file("early/2.csv", late)
+    printed = simulate(() => run_command("ingest store early").stdout)
+    power_loss()
+
+    // The batches have 3 and 2 rundowns of their own. One may be kept without its line printed.
+    expect run_command("ingest store idle").exit_code == 0
+    held = output(export_all).lines().size - 1
+    match printed.count("acknowledged") {
+      0 => expect held is 0 | 3
+      1 => expect held is 3 | 5
+      else => expect held == 5
+    }
+
+    expect run_command("ingest store early").exit_code == 0
+    power_loss()
+    expect output(export_all).lines().size - 1 == 5
+  })
+}
+
+test "nothing is acknowledged on a full disk" with scenarios {
+  with_tool(() => {
+    set_disk_fault(:full)
+    ran = run_command("ingest store early")
+    expect ran.exit_code == 2 and ran.stdout == ""
+    set_disk_fault(:ok)
+    expect output("ingest store early") == "acknowledged 1.csv: 3 new, 0 already held\n"
   })
 }
