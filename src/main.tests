@@ -1,8 +1,8 @@
 // These tests run the real main on a simulated machine.
 import csv
 import server/scenarios {
-  CommandResult, check_all_or_nothing, check_concurrent, power_loss, read_file, run_command,
-  set_disk_fault, write_file,
+  CommandResult, check_all_or_nothing, check_concurrent, power_loss, read_file, read_file_bytes,
+  start_command, run_command, set_disk_fault, write_file,
 }
 
 const header = "screw,time,result,torque,angle\n"
@@ -132,8 +132,31 @@ test "an unknown screw has no verdict" with scenarios {
 test "a mistyped store isn't taken for one with no rejections" with scenarios {
   with_tool(() => {
     expect output("rejected store") == ""
-    ran = run_command("rejected {each("stor", "early")}")
-    expect ran.exit_code == 2 and ran.stdout == ""
+    expect run_command("rejected stor")
+      == CommandResult { exit_code: 2, stderr: "rundown: \"stor/\": no such file or folder\n" }
+    expect run_command("rejected early")
+      == CommandResult { exit_code: 2, stderr: "rundown: there's no store in that folder\n" }
+  })
+}
+
+test "a damaged store is reported, and gives no verdicts" with scenarios {
+  with_tool(() => {
+    _ = output("ingest store early")
+    _ = output("ingest store late")
+    var saved = read_file_bytes("store/rundowns.0") else panic("the log starts in this file")
+    saved[100] ^= 1
+    write_file("store/rundowns.0", saved)
+
+    ran = run_command(each("rejected store", "ingest store early"))
+    expect ran.exit_code == 2 and ran.stdout == "" and ran.stderr.contains("the journal is damaged")
+  })
+}
+
+test "a reader that goes away ends the tool quietly" with scenarios {
+  with_tool(() => {
+    process = start_command(export_all)
+    process.close_output()
+    expect process.wait_for_exit(1m) == 141 and process.stderr() == ""
   })
 }
 
