@@ -13,3 +13,4 @@ folder src/command trusted
 limits src/main.stet
   may edit $1
   may read $2
+  only src/journal/ may use files except files.read

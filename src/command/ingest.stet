@@ -12,6 +12,10 @@ import ./batch_file { BadBatch }
 // The inbox is only read. Moving a file away would lose any rows that were still being added to
 // it, whereas reading it again does no harm.
 pub fn run(store: Path, inbox: Path) -> Bool {
+  // An acknowledgment is only ever printed for the commit that has just succeeded.
+  claim before acknowledge(_, receipt) { last Journal.commit returned receipt }
+  claim never uses Stdout except [acknowledge]
+
   names = io.list_names(inbox).filter(name => is_batch_name(name))
   var engine = journal.open(store), is_all_kept = true
   for name in names {

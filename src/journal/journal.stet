@@ -30,6 +30,7 @@ pub fn Batch.abandon(take self) { Batch { .. } = take self }
 // The acknowledgment of a batch. Only `Journal.commit` can make one.
 pub type Receipt { pub readonly added: Int, pub readonly repeated: Int }
 
+// The lock comes last, so that the log is closed before the next run is let in.
 pub unique type Journal { log: wal.BlockingLog, held: Histories, lock: io.Lock }
 
 // Opens the folder for writing, once no other run is using it, and recovers from any crash. The
