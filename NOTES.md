@@ -22,3 +22,24 @@
 4. After any crash, every acknowledged rundown is there, once, however often it was sent.
 5. A batch is kept whole or not at all, and nothing is kept of one that was refused.
 6. Angles are kept exactly, in hundredths of a degree, and adding up a screw's never overflows.
+
+## Other rules that a user would notice
+- A loosening whose angle is zero or positive is kept in the history, but doesn't affect the verdict.
+  A tightening with a negative angle isn't a loosening.
+- A screw that has never been tightened is `loose`, and so is one that passed and was loosened at
+  the same instant.
+- Screws' names are compared exactly. One that's empty, has a space at either end or has a control
+  character is refused.
+- Torques and angles are never rounded: too many decimals refuse the batch. Times are kept to the
+  microsecond, and are printed in UTC.
+- A batch's columns may come in any order, and other columns are ignored.
+- `ingest` takes batches in order of name. It ignores names that begin with a dot or don't end in
+  .csv, so the controller can write under such a name and then rename the file.
+- A file that's read while it's still growing is refused if it ends inside a line. Otherwise its
+  rows so far are kept as a batch, and the next `ingest` adds the rest.
+- If the journal can't be written, `ingest` stops. As after a crash, the batch that was under way
+  may have been kept whole without being acknowledged.
+- A command waits while an `ingest` is using the store.
+- Only `ingest` makes a store. Asking about one that's missing or damaged is an error.
+- The store's files can be read only by the user who made them, until that user changes their mode.
+- In an export, a name that a spreadsheet would run as a formula gets a ' before it.
