@@ -41,5 +41,5 @@
   may have been kept whole without being acknowledged.
 - A command waits while an `ingest` is using the store.
 - Only `ingest` makes a store. Asking about one that's missing or damaged is an error.
-- The store's files can be read only by the user who made them, until that user changes their mode.
+- The store's files are made readable only by the user who first runs `ingest`.
 - In an export, a name that a spreadsheet would run as a formula gets a ' before it.

@@ -40,7 +40,7 @@ pub fn Histories.add(edit self, entry: Entry) {
   @by_screw.get_or_insert(entry.screw, Set()).add(entry.rundown)
 }
 
-// Returns the screw's rundowns in the order they arrived, which is none for an unknown screw.
+// Returns the screw's rundowns in the order they arrived. An unknown screw has an empty list.
 pub fn Histories.rundowns(self, screw: Screw) -> List<Rundown> {
   claim every rundown: Rundown {
     result.count(each => each == rundown) == if @has(Entry { screw, rundown }) { 1 } else { 0 }
@@ -50,7 +50,12 @@ pub fn Histories.rundowns(self, screw: Screw) -> List<Rundown> {
   rundowns.keys()
 }
 
-pub fn Histories.verdict(self, screw: Screw) -> Verdict { verdict.judge(@rundowns(screw)) }
+pub fn Histories.verdict(self, screw: Screw) -> Verdict {
+  // This is what ties the rules in verdict.stet to all of this screw's rundowns, and no others.
+  claim result == verdict.judge(@rundowns(screw))
+
+  verdict.judge(@rundowns(screw))
+}
 
 // Returns the screws in the order they first arrived.
 pub fn Histories.screws(self) -> List<Screw> {
