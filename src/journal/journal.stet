@@ -16,11 +16,21 @@ data Record { entries: List<Entry> }
 Record is Bytes { is_saved = true }
 
 // Rundowns that have been read but not kept. It ends in `Journal.commit` or in `abandon`.
-pub unique type Batch { entries: Set<Entry>, size: Size } must finish
+pub unique type Batch { pub readonly entries: Set<Entry>, pub readonly size: Size } must finish
 
-pub fn Batch.new() -> Batch { Batch { entries: Set(), size: 0 } }
+pub fn Batch.new() -> Batch {
+  claim result.entries.is_empty() and result.size == 0
+
+  Batch { entries: Set(), size: 0 }
+}
 
 pub fn Batch.add(edit self, entry: Entry) {
+  claim every other: Entry {
+    @entries.has(other) == (other == entry or (old @entries).has(other))
+  }
+
+  claim @size == old @size + 1
+
   @entries.add(entry)
   @size += 1
 }
@@ -53,8 +63,20 @@ pub fn read(folder: Path) -> Histories {
 }
 
 fn replay(edit held: Histories, saved: [u8]) -> Bool {
+  // A record of ours is accepted, and adds its rundowns and no others.
+  claim every written: Record {
+    if bytes.spells(saved, written) {
+      result and every entry: Entry {
+        held.has(entry) == ((old held).has(entry) or written.entries.has(entry))
+      }
+    }
+  }
+
+  // Anything else is refused, and not skipped.
+  claim result == (bytes.try_decode<Record>(saved) is not none)
+
   record = bytes.try_decode<Record>(saved) else return false
-  for entry in record.entries { held.add(entry) }
+  held.add_all(record.entries)
   true
 }
 
@@ -65,9 +87,36 @@ pub fn Journal.commit(edit self, take batch: Batch) -> Receipt {
     @held.has(entry) == ((old @held).has(entry) or (succeeds and (old batch.entries).has(entry)))
   }
 
+  // What's appended reads back as exactly those of the batch's rundowns that weren't held.
+  claim before wal.BlockingLog.append(_, saved) {
+    any written: Record {
+      bytes.spells(saved, written) and every entry: Entry {
+        written.entries.has(entry)
+          == ((old batch.entries).has(entry) and not (old @held).has(entry))
+      }
+    }
+  }
+
   // Nothing new is acknowledged until the log has confirmed it, and a batch is never split.
-  claim if succeeds and result.added > 0 { wal.BlockingLog.append returned _ }
+  claim every entry in old batch.entries {
+    if succeeds and not (old @held).has(entry) { wal.BlockingLog.append returned _ }
+  }
+
   claim wal.BlockingLog.append.calls.size <= 1
+
+  // Nor is a repeat, until the log has confirmed what it recovered.
+  claim if succeeds { last wal.BlockingLog.repair returned true }
+
+  // Only the log can make a commit fail.
+  claim if fails {
+    wal.BlockingLog.repair returned false or wal.BlockingLog.append failed _
+  }
+
+  // The receipt counts each new rundown once, and every other row as a repeat.
+  claim if succeeds {
+    result.added == (old batch.entries).keys().count(entry => not (old @held).has(entry))
+      and result.added + result.repeated == old batch.size
+  }
 
   Batch { entries, size } = take batch
 
@@ -78,7 +127,7 @@ pub fn Journal.commit(edit self, take batch: Batch) -> Receipt {
 
   record = Record { entries: entries.keys().filter(entry => not @held.has(entry)) }
   if not record.entries.is_empty() { @log.append(bytes.encode(record)) }
-  for entry in record.entries { @held.add(entry) }
+  @held.add_all(record.entries)
   Receipt { added: record.entries.size, repeated: size - record.entries.size }
 }
 

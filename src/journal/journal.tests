@@ -122,3 +122,29 @@ test "kills and disk faults keep the acknowledged batches" with Log = FakeLog.ne
   Disk.restart(Sim.below(9))
   check_recovery(count_acknowledged(Log.lines))
 }
+
+// A run that's killed after a failed sync leaves a record that reads back, but that no later sync
+// will save. Only a repair makes it safe, and that needs room on the disk.
+test "a batch that's sent again after a kill is only acknowledged once it's safe" {
+  entries = List.filled_by(500, second => entry("a", second))
+  changes = each(0..12)
+  {
+    var journal = open("store")
+    Disk.failing_syncs = 1
+    Disk.snapshot_at = changes
+    expect journal.commit(batch_of(entries)) fails _
+  }
+
+  if changes == 11 { expect not Disk.has_snapshot() }  // So every write has been tried.
+
+  with Fs, Disk, FileInfo, FileControl = Disk.at_snapshot() {
+    Fs.free_bytes = 0
+    _ = keep(entries) catch _ {
+      Fs.free_bytes = 1 << 30
+      keep(entries)
+    }
+
+    Disk.restart(each(0..4))
+    expect stored().size == entries.size
+  }
+}

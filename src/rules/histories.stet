@@ -40,6 +40,18 @@ pub fn Histories.add(edit self, entry: Entry) {
   @by_screw.get_or_insert(entry.screw, Set()).add(entry.rundown)
 }
 
+pub fn Histories.add_all(edit self, entries: [Entry]) {
+  claim every entry: Entry { @has(entry) == ((old self).has(entry) or entries.has(entry)) }
+
+  for at, added in entries {
+    invariant every entry: Entry {
+      @has(entry) == ((old self).has(entry) or entries[..at].has(entry))
+    }
+
+    @add(added)
+  }
+}
+
 // Returns the screw's rundowns in the order they arrived. An unknown screw has an empty list.
 pub fn Histories.rundowns(self, screw: Screw) -> List<Rundown> {
   claim every rundown: Rundown {
