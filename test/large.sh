@@ -74,3 +74,6 @@ awk 'BEGIN {
 "$PROGRAM" ingest one long > acknowledged 2> err
 expect_equal 'total' "$("$PROGRAM" history one X | tail -n 1)" 'total angle: 18000000000000000000000.00 deg'
 expect_equal 'long history' "$(count_held one)" 200000
+
+# That batch was large enough for one checkpoint, which moves the log to its other file.
+[ "$(wc -c < one/rundowns.1)" -gt "$(wc -c < one/rundowns.0)" ] || { echo 'ingest made no checkpoint'; exit 1; }

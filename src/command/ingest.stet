@@ -16,6 +16,12 @@ pub fn run(store: Path, inbox: Path) -> Bool {
   claim before acknowledge(_, receipt) { last Journal.commit returned receipt }
   claim never uses Stdout except [acknowledge]
 
+  // Each commit is acknowledged, and is then followed by a chance to shrink the log.
+  claim if succeeds { acknowledge.calls.size == Journal.commit.calls.size }
+  claim if succeeds {
+    after Journal.commit returned _ { Journal.checkpoint_if_due called }
+  }
+
   names = io.list_names(inbox).filter(name => is_batch_name(name))
   var engine = journal.open(store), is_all_kept = true
   for name in names {

@@ -5,7 +5,7 @@ pub module
 import bytes { Bytes }
 import error
 import io
-import rules/histories { Entry, Histories }
+import rules/histories { Entry, Histories, Screw }
 import server/wal
 
 const log_name = "rundowns"
@@ -134,10 +134,49 @@ pub fn Journal.commit(edit self, take batch: Batch) -> Receipt {
 // Rewrites the log as every screw's history, if it has grown enough. If that fails, the old log
 // stays in use.
 pub fn Journal.checkpoint_if_due(edit self) {
+  claim wal.BlockingLog.checkpoint_if_due called
+  claim identical(@held, old @held)
+  claim before dump(dumped, _) { identical(dumped, old @held) }
+
   @log.checkpoint_if_due(put => {
-    for screw in @held.screws() {
-      entries = @held.rundowns(screw).map(rundown => Entry { screw, rundown })
-      put(bytes.encode(Record { entries }))
-    }
+    claim dump returned _
+
+    dump(@held, put)
   })
 }
+
+fn dump(held: Histories, put: fn([u8])) {
+  // A checkpoint loses no rundown.
+  claim every entry: Entry {
+    if held.has(entry) { was_put(entry) }
+  }
+
+  // And it makes none up.
+  claim before put_record(record, _) {
+    every entry in record.entries { held.has(entry) }
+  }
+
+  screws = held.screws()
+  for at, screw in screws {
+    invariant every entry: Entry {
+      if held.has(entry) and screws[..at].has(entry.screw) { was_put(entry) }
+    }
+
+    put_record(record_of(held, screw), put)
+  }
+}
+
+spec fn was_put(entry: Entry) -> Bool {
+  any put_record(record, _) returned _ { record.entries.has(entry) }
+}
+
+fn record_of(held: Histories, screw: Screw) -> Record {
+  claim every entry: Entry {
+    result.entries.has(entry) == (entry.screw == screw and held.has(entry))
+  }
+
+  Record { entries: held.rundowns(screw).map(rundown => Entry { screw, rundown }) }
+}
+
+// A claim can't name the calls of `put`, so it names this function's.
+fn put_record(record: Record, put: fn([u8])) { put(bytes.encode(record)) }

@@ -1,7 +1,6 @@
 import sim
 import system { FakeDisk, FakeLog }
-import rules/histories { Screw }
-import rules/rundown { Angle, Rundown }
+import rules/rundown { Angle, Outcome, Rundown, Torque }
 
 with Fs, Disk, FileInfo, FileControl = FakeDisk.new()
 
@@ -100,10 +99,52 @@ test "a checkpoint replaces the log, and keeps every history" {
   expect stored() == first_batches(3)
 
   // A checkpoint has a record for each screw, so no record is the first batch any more.
+  expect not has_record(overlapping_batches()[0])
+}
+
+fn has_record(entries: List<Entry>) -> Bool {
+  var is_found = false
   wal.read("store", log_name, saved => {
-    expect bytes.try_decode<Record>(saved) != Record { entries: overlapping_batches()[0] }
+    if bytes.try_decode<Record>(saved) is some(record) and record.entries == entries {
+      is_found = true
+    }
+
     true
   })
+
+  is_found
+}
+
+// Each outcome with each sign of angle, with and without a torque, for two screws, all at one time.
+fn every_kind() -> List<Entry> {
+  var entries = List<Entry>()
+  for screw in [entry("a", 1).screw, entry("b", 1).screw] {
+    for outcome in Outcome.all {
+      for units in [-1, 0, 1] {
+        for torque in [none, some(Torque.units(0))] {
+          rundown = Rundown { time: Moment.epoch(), outcome, torque, angle: Angle.units(units) }
+          entries.push(Entry { screw, rundown })
+        }
+      }
+    }
+  }
+
+  entries
+}
+
+test "a checkpoint keeps every kind of rundown" (earlier: List<Entry>, later: List<Entry>) {
+  first = Set.of(every_kind() + earlier).keys()
+  {
+    var journal = open("store")
+    journal.log.set_checkpoint_size(1)
+    _ = journal.commit(batch_of(first))
+    expect has_record(first)
+    journal.checkpoint_if_due()
+    expect not has_record(first)
+    _ = journal.commit(batch_of(later))
+  }
+
+  expect stored() == Set.of(first + later)
 }
 
 test "a power loss at any write keeps the acknowledged batches" with Log = FakeLog.new() {
