@@ -11,6 +11,16 @@ const columns: List<Text> = ["screw", "time", "result", "torque", "angle"]
 
 // Adds the file's rundowns to the batch. If it fails, the batch holds only some of them.
 pub fn read_into(edit batch: Batch, contents: [u8]) {
+  // The rows are read from all of the file, and it has to end in a line break.
+  claim before read_rows(_, rows) { rows.bytes == contents and contents.ends_with("\n") }
+  claim if succeeds { read_rows returned _ }
+
+  claim every entry: Entry {
+    if succeeds {
+      batch.entries.has(entry) == ((old batch.entries).has(entry) or was_read(entry))
+    }
+  }
+
   // A line that was cut short can still look right, as an angle of 12 does in place of 125.
   if not contents.ends_with("\n") {
     fail BadBatch { reason: "it doesn't end with a line break, so it may be half written" }
@@ -22,13 +32,32 @@ pub fn read_into(edit batch: Batch, contents: [u8]) {
   }
 }
 
+pub spec fn was_read(entry: Entry) -> Bool { read_entry returned entry }
+
 fn read_rows(edit batch: Batch, text: Str) {
+  // No row is skipped, good or bad. The two other calls of `next` find the header and the end.
+  claim before csv.named_reader(source, _, _) { source == text }
+  claim if succeeds {
+    last csv.Reader.next returned false
+      and read_entry.calls.size == csv.Reader.next.calls.size - 2
+      and read_entry never failed
+  }
+
+  // The batch gains each row's rundown, and no other.
+  claim every entry: Entry {
+    if succeeds {
+      batch.entries.has(entry) == ((old batch.entries).has(entry) or was_read(entry))
+    }
+  }
+
   var reader = csv.named_reader(text, ',')
   if columns.first_where(name => not reader.names.has(name)) is some(name) {
     fail BadBatch { reason: "the header has no column called {name}" }
   }
 
   while reader.next() {
+    invariant read_entry.calls.size == csv.Reader.next.calls.size - 1
+
     entry = read_entry(reader) catch problem {
       fail BadBatch { reason: "line {reader.line}: {problem.message}" }
     }
@@ -46,6 +75,24 @@ table BadCell | message: Str {
 }
 
 fn read_entry(row: csv.Reader) -> Entry {
+  // A row is filed under the very name that it gives, and each field is what its cell says.
+  claim if succeeds {
+    row.get("screw") is some(name)
+      and result.screw == name
+      and row.get("time") is some(stamp)
+      and time.parse(stamp) == result.rundown.time
+      and row.get("result") is some(word)
+      and result.rundown.outcome.name == word
+      and row.get("torque") is some(nm)
+      and Torque.read(nm) == result.rundown.torque
+      and row.get("angle") is some(degrees)
+      and Angle.read(degrees) == result.rundown.angle
+  }
+
+  claim if succeeds and result.rundown.torque is none {
+    result.rundown.outcome is :loosen and row.get("torque") == ""
+  }
+
   screw = Screw.of(Text(cell(row, "screw"))) else fail BadCell.screw
   moment = time.parse(cell(row, "time")) else fail BadCell.time
   outcome = Outcome.from_name(cell(row, "result")) else fail BadCell.outcome

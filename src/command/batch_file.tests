@@ -64,3 +64,44 @@ test "a damaged byte never causes a panic" (position: u8, byte: u8) {
   contents[Int(position) % contents.size] = byte
   _ = refusal(contents)
 }
+
+// Returns the rundowns in a file that has to be accepted.
+fn entries_in(contents: [u8]) -> Set<Entry> {
+  var batch = Batch.new()
+  read_into(edit batch, contents) catch e {
+    batch.abandon()
+    fail e
+  }
+
+  entries = copy batch.entries
+  batch.abandon()
+  entries
+}
+
+fn line_for(entry: Entry) -> Text {
+  name = entry.screw.replace("\"", "\"\"")
+  sent = entry.rundown
+  torque = if sent.torque is some(amount) { "{amount}" } else { "" }
+  "\"{name}\",{time.format(sent.time)},{sent.outcome},{torque},{sent.angle}\n"
+}
+
+test "every visible character of a name is kept as it is" {
+  names = List.filled_by(95, i => "a{Char(u8(32 + i))}1") + ["Tür", "Tu\u{308}r", "007", "7.0"]
+  rundown = Rundown { time: Moment.epoch(), outcome: :pass, torque: 1, angle: 2 }
+  sent = names.map(name => Entry { screw: Screw.of(name) else panic("it's a name"), rundown })
+  expect entries_in(header + sent.map(entry => line_for(entry)).join("")) == Set.of(sent)
+}
+
+// A time from the years 0 to 9999, which are those that a file can give.
+type Micros = Int where -62_167_219_200_000_000 <= it < 253_402_300_800_000_000
+
+test "any rundowns read back as they were written" (
+  rows: List<(Screw, Micros, Outcome, Torque, Angle)>,
+) {
+  sent = rows.map(((screw, micros, outcome, torque, angle)) => {
+    moment = Moment.checked_from_micros(micros) else panic("it's in range")
+    Entry { screw, rundown: Rundown { time: moment, outcome, torque, angle } }
+  })
+
+  expect entries_in(header + sent.map(entry => line_for(entry)).join("")) == Set.of(sent)
+}

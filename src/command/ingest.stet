@@ -4,6 +4,7 @@ pub module
 import io
 import printf
 import journal/journal { Batch, Journal, Receipt }
+import rules/histories { Entry }
 import ./batch_file { BadBatch }
 
 // Returns whether every batch was acknowledged. A bad batch doesn't hold up the others, but a
@@ -15,6 +16,15 @@ pub fn run(store: Path, inbox: Path) -> Bool {
   // An acknowledgment is only ever printed for the commit that has just succeeded.
   claim before acknowledge(_, receipt) { last Journal.commit returned receipt }
   claim never uses Stdout except [acknowledge]
+
+  // What's committed is a batch as it was read, and each one that's read is committed.
+  claim before Journal.commit(_, committed) {
+    any read_batch returned read { identical(committed.entries, read.entries) }
+  }
+
+  claim if succeeds {
+    after read_batch returned _ { Journal.commit returned _ }
+  }
 
   // Each commit is acknowledged, and is then followed by a chance to shrink the log.
   claim if succeeds { acknowledge.calls.size == Journal.commit.calls.size }
@@ -45,6 +55,16 @@ fn is_batch_name(name: Str) -> Bool {
 }
 
 fn read_batch(file: Path) -> Batch {
+  // The batch has the rundowns that were read from this file, and no others.
+  claim before batch_file.read_into(_, parsed) {
+    last io.read(path, _) returned whole and path == file and parsed == whole
+  }
+
+  claim if succeeds { batch_file.read_into returned _ }
+  claim every entry: Entry {
+    if succeeds { result.entries.has(entry) == batch_file.was_read(entry) }
+  }
+
   contents = io.read(file) catch e { fail BadBatch { reason: "{e}" } }
   var batch = Batch.new()
   batch_file.read_into(edit batch, contents) catch bad {
