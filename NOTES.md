@@ -28,8 +28,8 @@
   A tightening with a negative angle isn't a loosening.
 - A screw that has never been tightened is `loose`, and so is one that passed and was loosened at
   the same instant.
-- Screws' names are compared exactly. One that's empty, has a space at either end or has a control
-  character is refused.
+- Screws' names are compared exactly. One that's empty, has a control character or has any kind of
+  space at either end, such as a no-break space, is refused.
 - Torques and angles are never rounded: too many decimals refuse the batch. Times are kept to the
   microsecond, and are printed in UTC.
 - A batch's columns may come in any order, and other columns are ignored.

@@ -1,6 +1,7 @@
 // Reads the CSV files that the line controller drops.
 import csv
 import time
+import unicode
 import journal/journal { Batch }
 import rules/histories { Entry, Screw }
 import rules/rundown { Angle, Outcome, Rundown, Torque }
@@ -94,6 +95,10 @@ fn read_entry(row: csv.Reader) -> Entry {
   }
 
   screw = Screw.of(Text(cell(row, "screw"))) else fail BadCell.screw
+
+  // `Screw` only rules out ASCII spaces. It can't be narrowed, since a store may hold such a name.
+  if unicode.trim(screw).size != screw.size { fail BadCell.screw }
+
   moment = time.parse(cell(row, "time")) else fail BadCell.time
   outcome = Outcome.from_name(cell(row, "result")) else fail BadCell.outcome
 

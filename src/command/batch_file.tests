@@ -33,6 +33,8 @@ test "a bad cell is refused with its line" {
   (row, problem) = each(
     (",2027-01-07T06:00:00Z,pass,1,2", BadCell.screw),
     ("A ,2027-01-07T06:00:00Z,pass,1,2", BadCell.screw),
+    ("A\u{a0},2027-01-07T06:00:00Z,pass,1,2", BadCell.screw),
+    ("\u{3000}A,2027-01-07T06:00:00Z,pass,1,2", BadCell.screw),
     ("A,2027-01-07T06:00:00,pass,1,2", BadCell.time),
     ("A,2027-02-30T06:00:00Z,pass,1,2", BadCell.time),
     ("A,2027-01-07T06:00:00Z,ok,1,2", BadCell.outcome),
@@ -85,11 +87,18 @@ fn line_for(entry: Entry) -> Text {
   "\"{name}\",{time.format(sent.time)},{sent.outcome},{torque},{sent.angle}\n"
 }
 
+fn file_of(entries: [Entry]) -> Text { header + entries.map(entry => line_for(entry)).join("") }
+
+fn has_space_around(name: Str) -> Bool {
+  chars = name.char_list()
+  chars[0].is_space() or chars[chars.size - 1].is_space()
+}
+
 test "every visible character of a name is kept as it is" {
   names = List.filled_by(95, i => "a{Char(u8(32 + i))}1") + ["Tür", "Tu\u{308}r", "007", "7.0"]
   rundown = Rundown { time: Moment.epoch(), outcome: :pass, torque: 1, angle: 2 }
   sent = names.map(name => Entry { screw: Screw.of(name) else panic("it's a name"), rundown })
-  expect entries_in(header + sent.map(entry => line_for(entry)).join("")) == Set.of(sent)
+  expect entries_in(file_of(sent)) == Set.of(sent)
 }
 
 // A time from the years 0 to 9999, which are those that a file can give.
@@ -103,5 +112,9 @@ test "any rundowns read back as they were written" (
     Entry { screw, rundown: Rundown { time: moment, outcome, torque, angle } }
   })
 
-  expect entries_in(header + sent.map(entry => line_for(entry)).join("")) == Set.of(sent)
+  if sent.any(entry => has_space_around(entry.screw)) {
+    expect refusal(file_of(sent)) is some(reason) and reason.ends_with(BadCell.screw.message)
+  } else {
+    expect entries_in(file_of(sent)) == Set.of(sent)
+  }
 }
