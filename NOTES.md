@@ -32,6 +32,8 @@
   space at either end, such as a no-break space, is refused.
 - Torques and angles are never rounded: too many decimals refuse the batch. Times are kept to the
   microsecond, and are printed in UTC.
+- `history` lists rundowns by time. A tie goes by result (pass, reject, loosen), then by angle, and
+  then by torque, with none first. Its total has every angle, even of a loosening that doesn't count.
 - A batch's columns may come in any order, and other columns are ignored.
 - `ingest` takes batches in order of name. It ignores names that begin with a dot or don't end in
   .csv, so the controller can write under such a name and then rename the file.

@@ -194,28 +194,37 @@ test "a screw's name can't run as a formula in a spreadsheet" with scenarios {
   })
 }
 
-// There are few screws and times, so that repeats and ties are common.
-table Turn | result: Str | angle: Str {
-  pass     | "pass"      | "90.00"
-  reject   | "reject"    | "-0.50"
-  loosen   | "loosen"    | "-0.01"
-  slip     | "loosen"    | "0.00"
+// There are few screws and times, so that repeats and ties are common. The turns are listed in the
+// order that NOTES.md gives to a tie.
+table Turn    | result: Str | torque: Str | angle: Str | hundredths: Int {
+  back_pass   | "pass"      | "11.000"    | "-0.50"    | -50
+  pass        | "pass"      | "9.000"     | "90.00"    | 9000
+  hard_pass   | "pass"      | "10.000"    | "90.00"    | 9000
+  reject      | "reject"    | "1.000"     | "-0.50"    | -50
+  bare_loosen | "loosen"    | ""          | "-0.01"    | -1
+  loosen      | "loosen"    | "-1.000"    | "-0.01"    | -1
+  slip        | "loosen"    | "1.000"     | "0.00"     | 0
+  wrong_way   | "loosen"    | ""          | "7.25"     | 725
 }
 
 type Name = a | b
 type Second = Int where 0 <= it <= 5
 data Sent { screw: Name, second: Second, turn: Turn }
 
+fn Sent.time(self) -> Text { "2027-01-07T06:00:0{@second}.000Z" }
+
 fn Sent.line(self) -> Text {
-  "{@screw},2027-01-07T06:00:0{@second}.000Z,{@turn.result},1.000,{@turn.angle}"
+  "{@screw},{@time()},{@turn.result},{@turn.torque},{@turn.angle}"
 }
+
+fn Sent.backs_off(self) -> Bool { @turn is :bare_loosen | :loosen }
 
 // The model is written from the words of SPEC.md and NOTES.md, and calls nothing of the program's.
 fn model_is_open(sent: Sent, all: [Sent]) -> Bool {
   own = all.filter(other => other.screw == sent.screw)
   sent.turn is :reject and not own.any(middle => own.any(last => {
-    middle.turn is :loosen
-      and last.turn is :pass | :reject
+    middle.backs_off()
+      and last.turn.result != "loosen"
       and sent.second < middle.second < last.second
   }))
 }
@@ -224,47 +233,76 @@ fn model_verdict(screw: Name, all: [Sent]) -> Str {
   own = all.filter(sent => sent.screw == screw)
   if own.any(sent => model_is_open(sent, all)) { return "rejected" }
   is_tight = own.any(sent => {
-    sent.turn is :pass
-      and not own.any(other => other.turn is :loosen and other.second >= sent.second)
+    sent.turn.result == "pass"
+      and not own.any(other => other.backs_off() and other.second >= sent.second)
   })
 
   if is_tight { "passed" } else { "loose" }
 }
 
-fn model_row(sent: Sent, all: [Sent]) -> Text {
-  state = if sent.turn is not :reject {
-    ""
-  } else if model_is_open(sent, all) {
-    "open"
-  } else {
-    "superseded"
-  }
-
-  "{sent.line()},{state},{model_verdict(sent.screw, all)}"
+fn model_state(sent: Sent, all: [Sent]) -> Str {
+  if sent.turn is not :reject { return "" }
+  if model_is_open(sent, all) { "open" } else { "superseded" }
 }
 
-test "every report matches a plain model" (first: List<Sent>, second: List<Sent>) with scenarios {
+fn model_row(sent: Sent, all: [Sent]) -> Text {
+  "{sent.line()},{model_state(sent, all)},{model_verdict(sent.screw, all)}"
+}
+
+// Returns each rundown that could be sent, in the order of a report.
+fn everything() -> List<Sent> {
+  var all = List<Sent>()
+  for second in 0..=5 {
+    for screw in Name.all {
+      for turn in Turn.all { all.push(Sent { screw, second, turn }) }
+    }
+  }
+
+  all
+}
+
+// The examples above check how the columns line up, so this has one space between them.
+fn model_history(screw: Name, all: [Sent]) -> List<Text> {
+  own = all.filter(sent => sent.screw == screw)
+  lines = own.map(sent => {
+    torque = if sent.turn.torque.is_empty() { "-" } else { "{sent.turn.torque} Nm" }
+    state = model_state(sent, all)
+    Text("{sent.time()} {sent.turn.result} {torque} {sent.turn.angle} deg {state}".trim())
+  })
+
+  total = F64(own.sum(sent => sent.turn.hundredths)) / 100
+  ["{screw}: {model_verdict(screw, all)}"] + lines + ["total angle: {total.to_fixed(2)} deg"]
+}
+
+fn check_reports(first: [Sent], second: [Sent]) {
   with_tool(() => {
     for batch in [first, second] {
       write_file("in/1.csv", header + batch.map(sent => "{sent.line()}\n").join(""))
       _ = output("ingest store in")
     }
 
-    all = Set.of(first + second).keys()
+    all = everything().filter(sent => first.has(sent) or second.has(sent))
     rows = csv.rows(output(export_all), ',')[1..].map(row => row.join(","))
     expect rows.sorted() == all.map(sent => model_row(sent, all)).sorted()
 
     var rejected = ""
     for screw in Name.all {
-      count = all.count(sent => sent.screw == screw)
-      if count == 0 { continue }
-      lines = output("history store {screw}").lines().map(line => Text(line))
-      expect lines[0] == "{screw}: {model_verdict(screw, all)}" and lines.size == count + 2
+      if not all.any(sent => sent.screw == screw) { continue }
+      lines = output("history store {screw}").lines().map(line => line.words().list().join(" "))
+      expect lines == model_history(screw, all)
       if model_verdict(screw, all) == "rejected" { rejected.add("{screw}\n") }
     }
 
     expect output("rejected store") == rejected
   })
+}
+
+test "every report matches a plain model" (first: List<Sent>, second: List<Sent>) with scenarios {
+  check_reports(first, second)
+}
+
+test "every tie is reported in one order, whichever came first" with scenarios {
+  check_reports(if each(false, true) { everything().reversed() } else { everything() }, [])
 }
 
 table Concurrent | arguments: Str {

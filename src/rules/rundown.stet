@@ -13,9 +13,28 @@ pub type Outcome = pass | reject | loosen
 // A rundown has no id, so two of one screw are the same rundown if all of their fields are equal.
 pub data Rundown { time: Moment, outcome: Outcome, torque: Torque?, angle: Angle }
 
-// Sorts by time, and then by the other fields, so that not even a tie shows the order of arrival.
+// The order of a screw's rundowns in a report. It's by time, and then by the other fields.
+pub spec fn comes_before(a: Rundown, b: Rundown) -> Bool {
+  if a.time != b.time { return a.time < b.time }
+  if a.outcome != b.outcome { return a.outcome is :pass or b.outcome is :loosen }
+  if a.angle != b.angle { return a.angle.units < b.angle.units }
+  b.torque is some(higher) and not (a.torque is some(lower) and lower.units >= higher.units)
+}
+
+// No two rundowns tie, so the order in which they arrived can't show.
+pub proof fn nothing_ties(a: Rundown, b: Rundown) {
+  claim a == b or comes_before(a, b) != comes_before(b, a)
+}
+
 pub fn Rundown.sort_key(self) -> (Moment, Int, Angle, Bool, Torque) {
   (@time, Int(@outcome), @angle, @torque is not none, @torque else 0)
+}
+
+pub fn in_order(rundowns: [Rundown]) -> List<Rundown> {
+  claim is_permutation(result, rundowns)
+  claim every i in 1..result.size { not comes_before(result[i], result[i - 1]) }
+
+  rundowns.sorted_by(rundown => rundown.sort_key())
 }
 
 pub fn Rundown.is_tightening(self) -> Bool {
