@@ -34,6 +34,8 @@
   microsecond, and are printed in UTC.
 - `history` lists rundowns by time. A tie goes by result (pass, reject, loosen), then by angle, and
   then by torque, with none first. Its total has every angle, even of a loosening that doesn't count.
+- `export` lists rundowns by time, then by screw, and then as `history` does. It and `rejected` order
+  names by their bytes.
 - A batch's columns may come in any order, and other columns are ignored.
 - `ingest` takes batches in order of name. It ignores names that begin with a dot or don't end in
   .csv, so the controller can write under such a name and then rename the file.

@@ -283,7 +283,7 @@ fn check_reports(first: [Sent], second: [Sent]) {
 
     all = everything().filter(sent => first.has(sent) or second.has(sent))
     rows = csv.rows(output(export_all), ',')[1..].map(row => row.join(","))
-    expect rows.sorted() == all.map(sent => model_row(sent, all)).sorted()
+    expect rows == all.map(sent => model_row(sent, all))
 
     var rejected = ""
     for screw in Name.all {

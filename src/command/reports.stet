@@ -2,7 +2,7 @@
 pub module
 
 import csv
-import rules/histories { Histories, Screw, Shift }
+import rules/histories { Entry, Histories, Screw, Shift }
 import rules/rundown { Rundown }
 import rules/verdict { Verdict }
 
@@ -55,25 +55,111 @@ fn add_line(edit text: Text, shown: Rundown, is_open: Bool) {
 // Returns the name of each screw that's still rejected, one to a line.
 pub fn rejected(held: Histories) -> Text { held.rejected().map(screw => "{screw}\n").join("") }
 
-data ExportRow { screw: Str, rundown: Rundown, is_open: Bool, verdict: Verdict }
+data ExportRow { screw: read Screw, rundown: Rundown, is_open: Bool, verdict: Verdict }
+
+spec fn is_listed_before(a: ExportRow, b: ExportRow) -> Bool {
+  if a.rundown.time != b.rundown.time { return a.rundown.time < b.rundown.time }
+  if a.screw != b.screw { return a.screw < b.screw }
+  rundown.comes_before(a.rundown, b.rundown)
+}
 
 // Returns the shift's rundowns as CSV, by time. The last two columns say how things stand now, so
 // they take in what happened in other shifts.
 pub fn export(held: Histories, shift: Shift) -> Text {
+  claim result == as_csv(rows_in_order(held, held.screws(), shift))
+
   screws = held.screws()
-  var rows = List<ExportRow>()
-  for screw in screws {
-    in_shift = held.during(screw, shift)
-    if in_shift.is_empty() { continue }
-    rework = verdict.reworked_at(held.rundowns(screw))
-    current = held.verdict(screw)
-    for each in in_shift {
-      is_open = verdict.is_open_rejection(each, rework)
-      rows.push(ExportRow { screw, rundown: each, is_open, verdict: current })
-    }
+  as_csv(rows_in_order(held, screws, shift))
+}
+
+// Each of the shift's rundowns has one row, which says how things stand. Nothing else has any.
+pub proof fn export_is_exact(held: Histories, shift: Shift) {
+  spec listed = rows_in_order(held, held.screws(), shift)
+  claim every entry: Entry {
+    listed.count(row => row.shows(entry)) == rows_due(held, entry, shift)
   }
 
+  claim every row in listed { is_up_to_date(row, held) }
+}
+
+// The rows borrow their names from `screws`.
+fn rows_in_order(held: Histories, screws: [Screw], shift: Shift) -> List<ExportRow> {
+  claim is_permutation(result, rows_of(held, screws, shift))
+  claim every i in 1..result.size { not is_listed_before(result[i], result[i - 1]) }
+
+  var rows = rows_of(held, screws, shift)
   rows.sort_by(row => (row.rundown.time, row.screw, row.rundown.sort_key()))
+  rows
+}
+
+fn rows_of(held: Histories, screws: [Screw], shift: Shift) -> List<ExportRow> {
+  claim every entry: Entry {
+    result.count(row => row.shows(entry))
+      == rows_due(held, entry, shift) * screws.count_of(entry.screw)
+  }
+
+  claim every row in result { is_up_to_date(row, held) }
+
+  var rows = List<ExportRow>()
+  for at, screw in screws {
+    invariant every entry: Entry {
+      rows.count(row => row.shows(entry))
+        == rows_due(held, entry, shift) * screws[..at].count_of(entry.screw)
+    }
+
+    invariant every row in rows { is_up_to_date(row, held) }
+
+    rows.append(rows_for(held, screw, shift))
+  }
+
+  rows
+}
+
+fn rows_for(held: Histories, screw: Screw, shift: Shift) -> List<ExportRow> {
+  claim every entry: Entry {
+    result.count(row => row.shows(entry))
+      == if entry.screw == screw { rows_due(held, entry, shift) } else { 0 }
+  }
+
+  claim every row in result { is_up_to_date(row, held) }
+
+  in_shift = held.during(screw, shift)
+  if in_shift.is_empty() { return [] }
+  rework = verdict.reworked_at(held.rundowns(screw))
+  current = held.verdict(screw)
+  in_shift.map(each => {
+    ExportRow {
+      screw,
+      rundown: each,
+      is_open: verdict.is_open_rejection(each, rework),
+      verdict: current,
+    }
+  })
+}
+
+spec fn ExportRow.shows(self, entry: Entry) -> Bool {
+  @screw == entry.screw and @rundown == entry.rundown
+}
+
+spec fn rows_due(held: Histories, entry: Entry, shift: Shift) -> Int {
+  if held.has(entry) and shift.start <= entry.rundown.time < shift.end { 1 } else { 0 }
+}
+
+spec fn is_up_to_date(row: ExportRow, held: Histories) -> Bool {
+  row.verdict == held.verdict(row.screw)
+    and row.is_open
+      == (row.rundown.outcome is :reject
+        and not verdict.is_superseded(row.rundown, held.rundowns(row.screw)))
+}
+
+fn as_csv(rows: [ExportRow]) -> Text {
+  // After the header, each row is written once, in its turn.
+  claim csv.Writer.write_row.calls.size == rows.size + 1
+  claim before csv.Writer.write_row(_, cells) {
+    every at, row in rows {
+      if csv.Writer.write_row.calls.size == at + 1 { cells == row.cells() }
+    }
+  }
 
   var sheet = csv.Writer.for_people(',', line_ending: :lf)
   sheet.write_row(["screw", "time", "result", "torque", "angle", "rejection", "verdict"])

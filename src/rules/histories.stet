@@ -75,12 +75,15 @@ pub fn Histories.screws(self) -> List<Screw> {
     if @has(entry) { result.has(entry.screw) }
   }
 
+  claim every screw: Screw { result.count(each => each == screw) <= 1 }
+
   @by_screw.keys()
 }
 
 // Returns the screws that are still rejected, by name.
 pub fn Histories.rejected(self) -> List<Screw> {
   claim every screw: Screw { result.has(screw) == (@verdict(screw) is :rejected) }
+  claim every i in 1..result.size { result[i - 1] < result[i] }
 
   @screws().filter(screw => @verdict(screw) is :rejected).sorted()
 }
@@ -91,8 +94,12 @@ pub data Shift { start: Moment, end: Moment }
 // Returns the screw's rundowns during the shift.
 pub fn Histories.during(self, screw: Screw, shift: Shift) -> List<Rundown> {
   claim every rundown: Rundown {
-    result.has(rundown)
-      == (@has(Entry { screw, rundown }) and shift.start <= rundown.time < shift.end)
+    result.count(each => each == rundown)
+      == if @has(Entry { screw, rundown }) and shift.start <= rundown.time < shift.end {
+        1
+      } else {
+        0
+      }
   }
 
   @rundowns(screw).filter(rundown => shift.start <= rundown.time < shift.end)
