@@ -44,6 +44,12 @@
 - If the journal can't be written, `ingest` stops. As after a crash, the batch that was under way
   may have been kept whole without being acknowledged.
 - A command waits while an `ingest` is using the store.
-- Only `ingest` makes a store. Asking about one that's missing or damaged is an error.
+- Only `ingest` makes a store. Asking about one that's missing or damaged is an error, and so is
+  an `ingest` into a damaged one.
+- A store is damaged if it has fewer rundowns than when `ingest` last finished, or has lost its file
+  `tally`, which gives that number. Two losses can't be told from a crash, and give no error: of the
+  batches since `ingest` last finished, and of both the tally and the log's record that there was
+  one. That record is the first, except in a store from before there were tallies.
+- `ingest` says on standard error when it makes a store, even if the inbox is empty.
 - The store's files are made readable only by the user who first runs `ingest`.
 - In an export, a name that a spreadsheet would run as a formula gets a ' before it.

@@ -32,6 +32,11 @@ recorded between the two. Rundowns may arrive in any order, and more than once.
 - **`export`** prints CSV, with the rundowns from `--from` up to but not including `--to`. Each row
   has its screw's current verdict, and says whether a rejection is `open` or `superseded`.
 - **The exit code** is 1 for a refused batch or an unknown screw, and 2 for any other failure.
+- **A damaged store,** such as an unfinished copy, gives no verdicts. It's noticed because its file
+  `tally` says how many rundowns it had when `ingest` last finished. Losing only what came after that
+  looks like a crash and gives no error, so copy a store between runs. NOTES.md has the exact limit.
+  If you have no good copy, `echo 0 > store/tally` accepts a log that has lost its end. Its verdicts
+  may then be wrong until you've ingested the lost batches again.
 
 Each command loads the whole store. A million rundowns take about 50 MB of disk, 120 MB of memory
 and half a second to load.

@@ -24,6 +24,8 @@ const late = """
 
   """
 
+const new_store_notice = "journal: rundowns wasn't in store, so a new empty one was created there\n"
+
 fn with_no_store(scene: fn()) {
   files: [(Str, [u8])] = [("early/1.csv", early), ("late/2.csv", late), ("idle/readme", "")]
   scenarios.run(main, autostart: false, files: files, scene)
@@ -31,7 +33,7 @@ fn with_no_store(scene: fn()) {
 
 fn with_tool(scene: fn()) {
   with_no_store(() => {
-    expect run_command("ingest store idle") == CommandResult {}
+    expect run_command("ingest store idle") == CommandResult { stderr: new_store_notice }
     scene()
   })
 }
@@ -92,7 +94,7 @@ test "writing to a new store is pointed out, in case its name was mistyped" with
   with_no_store(() => {
     expect run_command("ingest store early") == CommandResult {
       stdout: "acknowledged 1.csv: 3 new, 0 already held\n",
-      stderr: "journal: rundowns wasn't in store, so a new empty one was created there\n",
+      stderr: new_store_notice,
     }
   })
 }
@@ -149,6 +151,29 @@ test "a damaged store is reported, and gives no verdicts" with scenarios {
 
     ran = run_command(each("rejected store", "ingest store early"))
     expect ran.exit_code == 2 and ran.stdout == "" and ran.stderr.contains("the journal is damaged")
+  })
+}
+
+test "a store that has lost its last rejection doesn't pass the screw" with scenarios {
+  with_tool(() => {
+    for row in ["A,2027-01-07T06:00:00Z,pass,1,2", "A,2027-01-07T06:01:00Z,reject,1,2"] {
+      write_file("in/1.csv", "{header}{row}\n")
+      _ = output("ingest store in")
+    }
+
+    saved = read_file_bytes("store/rundowns.0") else panic("the log starts in this file")
+    end = saved.find_last_where(byte => byte != 0) else panic("it has records")
+    write_file("store/rundowns.0", saved[..end - 30])
+
+    ran = run_command(each("history store A", "rejected store", export_all, "ingest store in"))
+    expect ran.exit_code == 2 and ran.stdout == ""
+    expect ran.stderr.ends_with("rundown: the journal is damaged: it has 1 of its 2 rundowns\n")
+
+    // README.md gives this way to carry on with what's left.
+    write_file("store/tally", "0\n")
+    expect output("history store A").starts_with("A: passed\n")
+    expect run_command("ingest store in").stdout == "acknowledged 1.csv: 1 new, 0 already held\n"
+    expect output("rejected store") == "A\n"
   })
 }
 

@@ -32,6 +32,10 @@ pub fn run(store: Path, inbox: Path) -> Bool {
     after Journal.commit returned _ { Journal.checkpoint_if_due called }
   }
 
+  claim if succeeds {
+    after Journal.commit returned _ { Journal.update_tally returned _ }
+  }
+
   names = io.list_names(inbox).filter(name => is_batch_name(name))
   var engine = journal.open(store), is_all_kept = true
   for name in names {
@@ -46,6 +50,7 @@ pub fn run(store: Path, inbox: Path) -> Bool {
     engine.checkpoint_if_due()
   }
 
+  engine.update_tally()
   is_all_kept
 }
 

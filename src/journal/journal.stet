@@ -7,10 +7,12 @@ import error
 import io
 import rules/histories { Entry, Histories, Screw }
 import server/wal
+import ./tally
 
 const log_name = "rundowns"
 
-// A batch, or one screw's part of a checkpoint.
+// A batch, or one screw's part of a checkpoint. One with no entries marks a log that has a tally,
+// which tells a store that has lost its tally from one that was made before there were any.
 data Record { entries: List<Entry> }
 
 Record is Bytes { is_saved = true }
@@ -41,28 +43,70 @@ pub fn Batch.abandon(take self) { Batch { .. } = take self }
 pub type Receipt { pub readonly added: Int, pub readonly repeated: Int }
 
 // The lock comes last, so that the log is closed before the next run is let in.
-pub unique type Journal { log: wal.BlockingLog, held: Histories, lock: io.Lock }
+pub unique type Journal {
+  folder: Path,
+  tallied: Int,
+  log: wal.BlockingLog,
+  held: Histories,
+  lock: io.Lock,
+}
 
 // Opens the folder for writing, once no other run is using it, and recovers from any crash. The
 // folder is made if it's missing.
 pub fn open(folder: Path) -> Journal {
+  claim if succeeds {
+    last check_tally(_, checked, _) returned _ and identical(checked, result.held)
+  }
+
   io.make_folders(folder)
   lock = io.lock("{folder}/")
-  var held = Histories.new()
-  log = wal.open_blocking(folder, log_name, record => replay(edit held, record))
-  Journal { log, held, lock }
+  var held = Histories.new(), is_marked = false
+  var log = wal.open_blocking(folder, log_name, record => replay(edit held, edit is_marked, record))
+  tallied = check_tally(folder, held, is_marked) else 0
+  if not is_marked {
+    // No crash may leave a mark without a tally. One that's there already may not have been synced.
+    tally.save(folder, tallied)
+    log.append(bytes.encode(Record { entries: [] }))
+  }
+
+  Journal { folder, tallied, log, held, lock }
 }
 
 // Returns what the folder holds, without changing it. It waits for a writer to finish, so that it
 // can't see a batch that's then taken back.
 pub fn read(folder: Path) -> Histories {
+  claim if succeeds {
+    last check_tally(_, checked, _) returned _ and identical(checked, result)
+  }
+
   _lock = io.lock("{folder}/", shared: true)
-  var held = Histories.new()
-  wal.read(folder, log_name, record => replay(edit held, record))
+  var held = Histories.new(), is_marked = false
+  wal.read(folder, log_name, record => replay(edit held, edit is_marked, record))
+  _ = check_tally(folder, held, is_marked)
   held
 }
 
-fn replay(edit held: Histories, saved: [u8]) -> Bool {
+// Returns the tally, and fails if the store has lost either that or some of its rundowns.
+fn check_tally(folder: Path, held: Histories, is_marked: Bool) -> Int? {
+  claim if succeeds { last tally.read returned result }
+  claim if succeeds {
+    if result is some(count) { count <= held.size() } else { not is_marked }
+  }
+
+  tallied = tally.read(folder) else {
+    if is_marked { fail tally.damaged("its tally is missing") }
+    return none
+  }
+
+  size = held.size()
+  if size < tallied {
+    fail tally.damaged("it has {size} of its {tallied} rundowns")
+  }
+
+  tallied
+}
+
+fn replay(edit held: Histories, edit is_marked: Bool, saved: [u8]) -> Bool {
   // A record of ours is accepted, and adds its rundowns and no others.
   claim every written: Record {
     if bytes.spells(saved, written) {
@@ -76,6 +120,7 @@ fn replay(edit held: Histories, saved: [u8]) -> Bool {
   claim result == (bytes.try_decode<Record>(saved) is not none)
 
   record = bytes.try_decode<Record>(saved) else return false
+  if record.entries.is_empty() { is_marked = true }
   held.add_all(record.entries)
   true
 }
@@ -121,14 +166,34 @@ pub fn Journal.commit(edit self, take batch: Batch) -> Receipt {
   Batch { entries, size } = take batch
 
   // After a crash, even the repeats may not be safe on disk until the log has been repaired.
-  if not @log.repair() {
-    fail error.other("the journal can't be repaired, as on a full disk")
-  }
+  repair(edit @log)
 
   record = Record { entries: entries.keys().filter(entry => not @held.has(entry)) }
   if not record.entries.is_empty() { @log.append(bytes.encode(record)) }
   @held.add_all(record.entries)
   Receipt { added: record.entries.size, repeated: size - record.entries.size }
+}
+
+// From now on, a log that lacks any of the rundowns held so far counts as damaged. It takes two
+// syncs, so it's for the end of a run and not for each batch.
+pub fn Journal.update_tally(edit self) {
+  claim before tally.save(_, count) {
+    count == (old @held).size() and last wal.BlockingLog.repair returned true
+  }
+
+  claim if succeeds and (old @held).size() != old @tallied { tally.save returned _ }
+
+  size = @held.size()
+  if size == @tallied { return }
+  repair(edit @log)
+  tally.save(@folder, size)
+  @tallied = size
+}
+
+fn repair(edit log: wal.BlockingLog) {
+  if not log.repair() {
+    fail error.other("the journal can't be repaired, as on a full disk")
+  }
 }
 
 // Rewrites the log as every screw's history, if it has grown enough. If that fails, the old log
@@ -156,6 +221,7 @@ fn dump(held: Histories, put: fn([u8])) {
     every entry in record.entries { held.has(entry) }
   }
 
+  put_record(Record { entries: [] }, put)  // The mark, since an open journal has a tally.
   screws = held.screws()
   for at, screw in screws {
     invariant every entry: Entry {

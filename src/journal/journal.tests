@@ -25,7 +25,9 @@ fn stored() -> Set<Entry> {
 // Opens the store, commits one batch and closes it again, as one run of the program does.
 fn keep(entries: [Entry]) -> Receipt {
   var journal = open("store")
-  journal.commit(batch_of(entries))
+  receipt = journal.commit(batch_of(entries))
+  journal.update_tally()
+  receipt
 }
 
 test "any rundown reads back as it was committed" (sent: Entry) {
@@ -75,6 +77,8 @@ fn commit_with_checkpoints() {
     Log.line("acknowledged {number}")
     journal.checkpoint_if_due()
   }
+
+  journal.update_tally()
 }
 
 fn first_batches(count: Int) -> Set<Entry> {
@@ -148,11 +152,13 @@ test "a checkpoint keeps every kind of rundown" (earlier: List<Entry>, later: Li
 }
 
 test "a power loss at any write keeps the acknowledged batches" with Log = FakeLog.new() {
-  changes = each(0..60)
+  changes = each(0..80)
   Disk.power_loss_after = changes
   commit_with_checkpoints() catch _ {}
   acknowledged = count_acknowledged(Log.lines)
-  if changes == 59 { expect acknowledged == 3 }  // So every write has been tried.
+
+  // So every write has been tried.
+  if changes == 79 { expect tally.read("store") == first_batches(3).size }
 
   Disk.restart(each(0..10))
   check_recovery(acknowledged)
@@ -187,5 +193,75 @@ test "a batch that's sent again after a kill is only acknowledged once it's safe
 
     Disk.restart(each(0..4))
     expect stored().size == entries.size
+  }
+}
+
+// Fills the store, and returns the name of the file that has its log.
+fn fill_store(has_checkpoint: Bool) -> Text {
+  {
+    var journal = open("store")
+    if has_checkpoint { journal.log.set_checkpoint_size(1) }
+    _ = journal.commit(batch_of(overlapping_batches()[0]))
+    journal.checkpoint_if_due()
+  }
+
+  _ = keep(overlapping_batches()[1])
+  if has_checkpoint { "store/rundowns.1" } else { "store/rundowns.0" }
+}
+
+fn expect_damage() {
+  expect read("store") fails error.Error { cause: :damaged, .. }
+  expect open("store") fails error.Error { cause: :damaged, .. }
+  expect read("store") fails error.Error { cause: :damaged, .. }  // Opening it hasn't hidden that.
+}
+
+test "a log that's cut short or has a wrong byte is damaged" {
+  file = fill_store(each(false, true))
+  var saved = copy Fs.files.get(file) else panic("the log is in this file")
+
+  // After the last record there's only a line that gives the log's length, and then padding.
+  last_record = bytes.encode(Record { entries: overlapping_batches()[1][1..] })
+  end = (saved.find_bytes(last_record) else panic("it was appended")) + last_record.size
+  at = each(0..end)
+  if each(false, true) { saved.truncate(at) } else { saved[at] ^= 1 }
+  Fs.write_file(file, saved)
+  expect_damage()
+}
+
+test "a tally that's missing or cut short is damage" {
+  _ = fill_store(each(false, true))
+  expect io.read_text("store/tally") == "4\n"
+  match each(none, some(""), some("4"), some("\n"), some("-4\n")) {
+    some(text) => io.save("store/tally", text)
+    none => io.remove("store/tally")
+  }
+
+  expect_damage()
+}
+
+test "a store from before there were tallies is read, and is given one" {
+  {
+    io.make_folders("store")
+    var log = wal.open_blocking("store", log_name, _ => true)
+    log.append(bytes.encode(Record { entries: overlapping_batches()[0] }))
+  }
+
+  expect stored() == first_batches(1)
+  _ = keep([])
+  expect stored() == first_batches(1) and tally.read("store") == 2
+  io.remove("store/tally")
+  expect_damage()
+}
+
+test "a kill and then a power loss can't leave a new store's mark without its tally" {
+  changes = each(0..50)
+  Disk.snapshot_at = changes
+  _ = open("store")
+  if changes == 49 { expect not Disk.has_snapshot() }  // So every write has been tried.
+
+  with Fs, Disk, FileInfo, FileControl = Disk.at_snapshot() {
+    _ = open("store")
+    Disk.restart(each(0..10))
+    expect stored().is_empty()
   }
 }

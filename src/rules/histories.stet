@@ -25,6 +25,13 @@ pub fn Histories.has(self, entry: Entry) -> Bool {
   @by_screw.get(entry.screw) is some(rundowns) and rundowns.has(entry.rundown)
 }
 
+// Returns how many rundowns there are, of all the screws.
+pub fn Histories.size(self) -> Int {
+  var size = 0
+  for _, rundowns in @by_screw { size += rundowns.size }
+  size
+}
+
 pub fn Histories.add(edit self, entry: Entry) {
   // This entry is gained, and no other is gained or lost.
   claim every other: Entry { @has(other) == (other == entry or (old self).has(other)) }
