@@ -8,6 +8,11 @@ import command/ingest
 import command/reports
 import journal/journal
 import rules/histories { Screw, Shift }
+import server/wal
+
+// A new way to write the log would go round the claims on these functions.
+claim never uses wal.BlockingLog.append except [journal.open, journal.Journal.commit]
+claim never uses wal.BlockingLog.checkpoint_if_due except [journal.Journal.checkpoint_if_due]
 
 // Keeps each screw's rundowns and verdict in the folder STORE.
 type Command =

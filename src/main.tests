@@ -219,6 +219,57 @@ test "a screw's name can't run as a formula in a spreadsheet" with scenarios {
   })
 }
 
+test "names that are nearly alike are different screws in every report" with scenarios {
+  // They're in order, and every other one is rejected.
+  names = ["007", "7", "A-1", "A_1", "a 1", "a-1", "a.1", "a1", "a_1", "é"]
+  with_tool(() => {
+    var batch = Text(header), rejected = "", export = Text(export_header)
+    for at, name in names {
+      (result, ending) = if at % 2 == 0 { ("reject", "open,rejected") } else { ("pass", ",passed") }
+      batch.insert(header.size, "{name},2027-01-07T06:00:00Z,{result},1,2\n")
+      export.add("{name},2027-01-07T06:00:00.000Z,{result},1.000,2.00,{ending}\n")
+      if at % 2 == 0 { rejected.add("{name}\n") }
+    }
+
+    write_file("in/1.csv", batch)
+    _ = output("ingest store in")
+    expect output("rejected store") == rejected
+    expect csv.rows(output(export_all), ',') == csv.rows(export, ',')
+    for at, name in names {
+      verdict = if at % 2 == 0 { "rejected" } else { "passed" }
+      lines = output("history store '{name}'").lines().map(line => Text(line))
+      expect lines[0] == "{name}: {verdict}" and lines.size == 3
+    }
+  })
+}
+
+test "a microsecond separates rundowns, and shifts" with scenarios {
+  with_tool(() => {
+    write_file(
+      "in/1.csv",
+      """
+        screw,time,result,torque,angle
+        A,2027-01-07T06:00:00.000003Z,pass,1,2
+        A,2027-01-07T06:00:00.000002Z,loosen,0,-2
+        A,2027-01-07T06:00:00.000001Z,reject,1,2
+
+        """,
+    )
+    _ = output("ingest store in")
+    expect output("history store A") == """
+      A: passed
+      2027-01-07T06:00:00.000001Z  reject    1.000 Nm      2.00 deg  superseded
+      2027-01-07T06:00:00.000002Z  loosen    0.000 Nm     -2.00 deg
+      2027-01-07T06:00:00.000003Z  pass      1.000 Nm      2.00 deg
+      total angle: 2.00 deg
+
+      """
+    expect output(
+      "export store --from 2027-01-07T06:00:00.000001Z --to 2027-01-07T06:00:00.000002Z"
+    ) == "{export_header}A,2027-01-07T06:00:00.000001Z,reject,1.000,2.00,superseded,passed\n"
+  })
+}
+
 // There are few screws and times, so that repeats and ties are common. The turns are listed in the
 // order that NOTES.md gives to a tie.
 table Turn    | result: Str | torque: Str | angle: Str | hundredths: Int {

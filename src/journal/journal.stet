@@ -61,7 +61,12 @@ pub fn open(folder: Path) -> Journal {
   io.make_folders(folder)
   lock = io.lock("{folder}/")
   var held = Histories.new(), is_marked = false
-  var log = wal.open_blocking(folder, log_name, record => replay(edit held, edit is_marked, record))
+  var log = wal.open_blocking(folder, log_name, record => {
+    claim last replay(_, _, saved) returned result and saved == record
+
+    replay(edit held, edit is_marked, record)
+  })
+
   tallied = check_tally(folder, held, is_marked) else 0
   if not is_marked {
     // No crash may leave a mark without a tally. One that's there already may not have been synced.
@@ -81,7 +86,12 @@ pub fn read(folder: Path) -> Histories {
 
   _lock = io.lock("{folder}/", shared: true)
   var held = Histories.new(), is_marked = false
-  wal.read(folder, log_name, record => replay(edit held, edit is_marked, record))
+  wal.read(folder, log_name, record => {
+    claim last replay(_, _, saved) returned result and saved == record
+
+    replay(edit held, edit is_marked, record)
+  })
+
   _ = check_tally(folder, held, is_marked)
   held
 }
@@ -244,5 +254,12 @@ fn record_of(held: Histories, screw: Screw) -> Record {
   Record { entries: held.rundowns(screw).map(rundown => Entry { screw, rundown }) }
 }
 
+fn put_record(record: Record, put: fn([u8])) {
+  claim before put_bytes(saved, _) { bytes.spells(saved, record) }
+  claim put_bytes called
+
+  put_bytes(bytes.encode(record), put)
+}
+
 // A claim can't name the calls of `put`, so it names this function's.
-fn put_record(record: Record, put: fn([u8])) { put(bytes.encode(record)) }
+fn put_bytes(saved: [u8], put: fn([u8])) { put(saved) }
