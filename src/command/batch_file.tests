@@ -94,11 +94,20 @@ fn has_space_around(name: Str) -> Bool {
   chars[0].is_space() or chars[chars.size - 1].is_space()
 }
 
+fn check_read_back(sent: [Entry]) {
+  if sent.any(entry => has_space_around(entry.screw)) {
+    expect refusal(file_of(sent)) is some(reason) and reason.ends_with(BadCell.screw.message)
+  } else {
+    expect entries_in(file_of(sent)) == Set.of(sent)
+  }
+}
+
 test "every visible character of a name is kept as it is" {
   names = List.filled_by(95, i => "a{Char(u8(32 + i))}1") + ["Tür", "Tu\u{308}r", "007", "7.0"]
   rundown = Rundown { time: Moment.epoch(), outcome: :pass, torque: 1, angle: 2 }
   sent = names.map(name => Entry { screw: Screw.of(name) else panic("it's a name"), rundown })
-  expect entries_in(file_of(sent)) == Set.of(sent)
+  check_read_back(sent)
+  check_read_back(sent + [Entry { screw: "a\u{2003}", rundown }])
 }
 
 // A time from the years 0 to 9999, which are those that a file can give.
@@ -112,9 +121,5 @@ test "any rundowns read back as they were written" (
     Entry { screw, rundown: Rundown { time: moment, outcome, torque, angle } }
   })
 
-  if sent.any(entry => has_space_around(entry.screw)) {
-    expect refusal(file_of(sent)) is some(reason) and reason.ends_with(BadCell.screw.message)
-  } else {
-    expect entries_in(file_of(sent)) == Set.of(sent)
-  }
+  check_read_back(sent)
 }

@@ -146,9 +146,15 @@ test "a checkpoint keeps every kind of rundown" (earlier: List<Entry>, later: Li
     journal.checkpoint_if_due()
     expect not has_record(first)
     _ = journal.commit(batch_of(later))
+    journal.update_tally()
   }
 
   expect stored() == Set.of(first + later)
+  expect tally.read("store") == stored().size
+
+  // The checkpoint has also kept the mark that says there's a tally.
+  io.remove("store/tally")
+  expect_damage()
 }
 
 test "a power loss at any write keeps the acknowledged batches" with Log = FakeLog.new() {

@@ -27,6 +27,8 @@ pub fn Histories.has(self, entry: Entry) -> Bool {
 
 // Returns how many rundowns there are, of all the screws.
 pub fn Histories.size(self) -> Int {
+  claim result == @by_screw.values().sum(rundowns => rundowns.size)
+
   var size = 0
   for _, rundowns in @by_screw { size += rundowns.size }
   size
