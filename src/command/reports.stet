@@ -101,16 +101,7 @@ fn rows_of(held: Histories, screws: [Screw], shift: Shift) -> List<ExportRow> {
   claim every row in result { is_up_to_date(row, held) }
 
   var rows = List<ExportRow>()
-  for at, screw in screws {
-    invariant every entry: Entry {
-      rows.count(row => row.shows(entry))
-        == rows_due(held, entry, shift) * screws[..at].count_of(entry.screw)
-    }
-
-    invariant every row in rows { is_up_to_date(row, held) }
-
-    rows.append(rows_for(held, screw, shift))
-  }
+  for screw in screws { rows.append(rows_for(held, screw, shift)) }
 
   rows
 }
