@@ -42,24 +42,54 @@ Each command loads the whole store. A million rundowns take about 50 MB of disk,
 and half a second to load.
 
 ## What's proved
+**Verdicts**
 - A screw is rejected exactly when one of its rejections has no later tightening with a loosening
   by a negative angle strictly between the two.
 - It's passed only if a pass came after every rejection and every such loosening.
 - The order of its rundowns, and repeats of them, don't change its verdict. Nor does adding a
   rundown for another screw.
-- In memory, a history has each rundown once. A commit adds exactly its batch, or nothing if it
-  fails. `ingest` prints an acknowledgment only after a commit has succeeded.
-- The screws chosen for `rejected` are exactly those with that verdict, and the rundowns chosen from
-  a screw for a shift are exactly those in it.
-- The sum of a screw's angles is exact, and can't overflow.
 
-The compiler also checks that a batch is committed or abandoned on every path.
+**Reading a batch**
+- If a file is accepted, its batch has the rundown of each row and no others. Each is under the very
+  name in its row, with that row's time, result, torque and angle. `ingest` commits it as it was read.
+- Splitting the file into cells is only tested. So are which files are read, that a good file is
+  accepted, and which names are refused.
+
+**Keeping it**
+- In memory, a history has each rundown once. A commit adds exactly its batch, or nothing if it fails.
+- A commit gives the log one record, whose bytes hold exactly the rundowns that are new, or no record
+  if none is. It succeeds only once the log has confirmed that record, and what it recovered from
+  any crash. `ingest` prints an acknowledgment only after a commit has succeeded.
+- A checkpoint's records hold exactly the rundowns in memory, and `ingest` asks for one, if it's due,
+  after each commit.
+- Replaying a record adds exactly its rundowns, and one that can't be read is refused.
+- These proofs stop at the calls to Stet's log, server/wal. That a checkpoint's records get to it,
+  and that the next command gets all the records back, is only tested.
+
+**Reports**
+- `history` begins with the screw's verdict, and ends with the exact sum of all its angles, which
+  can't overflow. It takes each rundown once, in order, and finds which rejections are open.
+- `export` has one row for each rundown in the shift and no others, in order, each with its screw's
+  verdict and whether it's an open rejection. NOTES.md gives both orders, which have no ties.
+- The screws chosen for `rejected` are exactly those with that verdict, once each, in order of name.
+- Turning a rundown, a row or a name into text is only tested, and so is getting from the command
+  line to the right report.
+
+The compiler also checks that a batch is committed or abandoned on every path, and that only opening
+the store, a commit and a checkpoint add records to the log.
+
+## What's checked at run time
+- Each command checks that the store has at least as many rundowns as its tally says, and the log
+  checks each record's checksum. A store that's cut short within the limit given above isn't noticed.
 
 ## What's only tested
+Besides the jobs named above:
 - That the files hold the acknowledged batches, each whole, after a kill, a power loss or a disk
-  fault, even during a checkpoint. NOTES.md says what happens to the batch that was under way.
+  fault, even during a checkpoint, and that none of those makes a store look damaged. NOTES.md says
+  what happens to the batch that was under way.
+- That a log that's cut short or changed at any byte of its records is reported as damaged.
 - That commands which overlap take turns.
-- Reading batch files, and the text of the reports, which are compared with a plain model.
+- The reports from end to end, which are compared line by line with a plain model.
 
 ## The code
 src/rules has the verdict rules, src/journal the files and recovery, and src/command what the
