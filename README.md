@@ -57,9 +57,9 @@ and half a second to load.
 
 **Keeping it**
 - In memory, a history has each rundown once. A commit adds exactly its batch, or nothing if it fails.
-- A commit gives the log one record, whose bytes hold exactly the rundowns that are new, or no record
-  if none is. It succeeds only once the log has confirmed that record, and what it recovered from
-  any crash. `ingest` prints an acknowledgment only after a commit has succeeded.
+- A commit gives the log at most one record, whose bytes hold exactly the rundowns that are new. It
+  succeeds only once the log has confirmed those, and what it recovered from any crash. `ingest`
+  prints an acknowledgment only after a commit has succeeded.
 - A checkpoint's records hold exactly the rundowns in memory, and `ingest` asks for one, if it's due,
   after each commit.
 - Replaying a record adds exactly its rundowns, and one that can't be read is refused.
