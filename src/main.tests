@@ -154,6 +154,12 @@ test "a damaged store is reported, and gives no verdicts" with scenarios {
   })
 }
 
+fn cut_last_record() {
+  saved = read_file_bytes("store/rundowns.0") else panic("the log starts in this file")
+  end = saved.find_last_where(byte => byte != 0) else panic("it has records")
+  write_file("store/rundowns.0", saved[..end - 30])
+}
+
 test "a store that has lost its last rejection doesn't pass the screw" with scenarios {
   with_tool(() => {
     for row in ["A,2027-01-07T06:00:00Z,pass,1,2", "A,2027-01-07T06:01:00Z,reject,1,2"] {
@@ -161,10 +167,7 @@ test "a store that has lost its last rejection doesn't pass the screw" with scen
       _ = output("ingest store in")
     }
 
-    saved = read_file_bytes("store/rundowns.0") else panic("the log starts in this file")
-    end = saved.find_last_where(byte => byte != 0) else panic("it has records")
-    write_file("store/rundowns.0", saved[..end - 30])
-
+    cut_last_record()
     ran = run_command(each("history store A", "rejected store", export_all, "ingest store in"))
     expect ran.exit_code == 2 and ran.stdout == ""
     expect ran.stderr.ends_with("rundown: the journal is damaged: it has 1 of its 2 rundowns\n")
@@ -174,6 +177,26 @@ test "a store that has lost its last rejection doesn't pass the screw" with scen
     expect output("history store A").starts_with("A: passed\n")
     expect run_command("ingest store in").stdout == "acknowledged 1.csv: 1 new, 0 already held\n"
     expect output("rejected store") == "A\n"
+  })
+}
+
+test "a lost rejection is noticed even if the run that kept it stopped early" with scenarios {
+  with_tool(() => {
+    write_file("in/1.csv", "{header}A,2027-01-07T06:00:00Z,pass,1,2\n")
+    write_file("in/2.csv", "{header}A,2027-01-07T06:01:00Z,reject,1,2\n")
+    rows = List.filled_by(5000, number => "B{number},2027-01-07T06:02:00Z,pass,1,2\n")
+    write_file("in/3.csv", header + rows.join(""))
+
+    // The third batch doesn't fit.
+    scenarios.main_host().edit_disk(disk => { disk.max_file_size = 100_000 })
+    stopped = run_command("ingest store in")
+    expect stopped.exit_code == 2 and stopped.stdout.count("acknowledged") == 2
+
+    cut_last_record()
+    expect run_command("history store A") == CommandResult {
+      exit_code: 2,
+      stderr: "rundown: the journal is damaged: it has 1 of its 2 rundowns\n",
+    }
   })
 }
 
