@@ -430,7 +430,11 @@ test "whatever fails, a new store keeps each batch that it acknowledged" with sc
     printed = simulate(() => run_command("ingest store early").stdout)
     power_loss()
 
-    // The batches have 3 and 2 rundowns of their own. One may be kept without its line printed.
+    // The batches have 3 and 2 rundowns of their own, and the tally covers those acknowledged.
+    tally = (read_file("store/tally") else "0").trim().to_int() else panic("it's a number")
+    expect tally >= [0, 3, 5][printed.count("acknowledged")]
+
+    // One may be kept without its line printed.
     expect run_command("ingest store idle").exit_code == 0
     held = output(export_all).lines().size - 1
     match printed.count("acknowledged") {

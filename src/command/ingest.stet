@@ -17,6 +17,11 @@ pub fn run(store: Path, inbox: Path) -> Bool {
   claim before acknowledge(_, receipt) { last Journal.commit returned receipt }
   claim never uses Stdout except [acknowledge]
 
+  // Its file may then be deleted, so by then the loss of any commit has to count as damage.
+  claim before acknowledge(_, _) {
+    after Journal.commit returned _ { Journal.update_tally returned _ }
+  }
+
   // What's committed is a batch as it was read, and each one that's read is committed.
   claim before Journal.commit(_, committed) {
     any read_batch returned read { identical(committed.entries, read.entries) }

@@ -271,3 +271,17 @@ test "a kill and then a power loss can't leave a new store's mark without its ta
     expect stored().is_empty()
   }
 }
+
+test "a batch that's sent again after a kill is in the tally for good" {
+  _ = open("store")
+  changes = each(0..30)
+  Disk.snapshot_at = changes
+  _ = keep([entry("a", 1)])
+  if changes == 29 { expect not Disk.has_snapshot() }  // So every write has been tried.
+
+  with Fs, Disk, FileInfo, FileControl = Disk.at_snapshot() {
+    _ = keep([entry("a", 1)])
+    Disk.restart(each(0..10))
+    expect tally.read("store") == 1
+  }
+}
