@@ -41,15 +41,15 @@
   .csv, so the controller can write under such a name and then rename the file.
 - A file that's read while it's still growing is refused if it ends inside a line. Otherwise its
   rows so far are kept as a batch, and the next `ingest` adds the rest.
-- If the journal can't be written, `ingest` stops. As after a crash, the batch that was under way
+- If the store can't be written, `ingest` stops. As after a crash, the batch that was under way
   may have been kept whole without being acknowledged.
 - A command waits while an `ingest` is using the store.
 - Only `ingest` makes a store. Asking about one that's missing or damaged is an error, and so is
   an `ingest` into a damaged one.
-- A store is damaged if it has fewer rundowns than when `ingest` last finished, or has lost its file
-  `tally`, which gives that number. Two losses can't be told from a crash, and give no error: of the
-  batches since `ingest` last finished, and of both the tally and the log's record that there was
-  one. That record is the first, except in a store from before there were tallies.
+- A store is damaged if it has fewer rundowns than at its last acknowledgment, or has lost its file
+  `tally`, which gives that number. One loss can't be told from a crash, and gives no error: of both
+  the tally and the log's record that there was one. That record is the first, except in a store
+  from before there were tallies.
 - `ingest` says on standard error when it makes a store, even if the inbox is empty.
 - The store's files are made readable only by the user who first runs `ingest`.
 - In an export, a name that a spreadsheet would run as a formula gets a ' before it.

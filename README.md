@@ -33,8 +33,8 @@ recorded between the two. Rundowns may arrive in any order, and more than once.
   has its screw's current verdict, and says whether a rejection is `open` or `superseded`.
 - **The exit code** is 1 for a refused batch or an unknown screw, and 2 for any other failure.
 - **A damaged store,** such as an unfinished copy, gives no verdicts. It's noticed because its file
-  `tally` says how many rundowns it had when `ingest` last finished. Losing only what came after that
-  looks like a crash and gives no error, so copy a store between runs. NOTES.md has the exact limit.
+  `tally` counts every rundown that was acknowledged. NOTES.md gives the one loss that isn't noticed.
+  Copy a store between runs of `ingest`.
   If you have no good copy, `echo 0 > store/tally` accepts a log that has lost its end. Its verdicts
   may then be wrong until you've ingested the lost batches again.
 
@@ -59,7 +59,7 @@ and half a second to load.
 - In memory, a history has each rundown once. A commit adds exactly its batch, or nothing if it fails.
 - A commit gives the log at most one record, whose bytes hold exactly the rundowns that are new. It
   succeeds only once the log has confirmed those, and what it recovered from any crash. `ingest`
-  prints an acknowledgment only after a commit has succeeded.
+  prints an acknowledgment only after a commit has succeeded, and the tally has been brought up to date.
 - A checkpoint's records hold exactly the rundowns in memory, and `ingest` asks for one, if it's due,
   after each commit.
 - Replaying a record adds exactly its rundowns, and one that can't be read is refused.

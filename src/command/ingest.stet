@@ -51,11 +51,13 @@ pub fn run(store: Path, inbox: Path) -> Bool {
       continue
     }
 
-    acknowledge(shown_name, engine.commit(batch))
+    receipt = engine.commit(batch)
+    engine.update_tally()
+    acknowledge(shown_name, receipt)
     engine.checkpoint_if_due()
   }
 
-  engine.update_tally()
+  engine.update_tally()  // Even with no batches, since a crash may have left the tally behind.
   is_all_kept
 }
 

@@ -185,7 +185,7 @@ pub fn Journal.commit(edit self, take batch: Batch) -> Receipt {
 }
 
 // From now on, a log that lacks any of the rundowns held so far counts as damaged. It takes two
-// syncs, so it's for the end of a run and not for each batch.
+// syncs, unless nothing is new.
 pub fn Journal.update_tally(edit self) {
   claim before tally.save(_, count) {
     count == (old @held).size() and last wal.BlockingLog.repair returned true

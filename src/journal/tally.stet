@@ -1,4 +1,4 @@
-// A file beside the log that says how many rundowns it had when `ingest` last finished. A log that
+// A file beside the log that says how many rundowns it had at the last acknowledgment. A log that
 // has lost its end looks just like one that a crash interrupted, except that it has too few.
 import error
 import io

@@ -13,12 +13,13 @@ pub fn is_screw_name(name: Str) -> Bool {
 
 pub data Entry { screw: Screw, rundown: Rundown }
 
-pub type Histories { by_screw: Map<Screw, Set<Rundown>> }
+pub type Histories { by_screw: Map<Screw, Set<Rundown>>, total: Size }
+  claim @total == @by_screw.values().sum(rundowns => rundowns.size)
 
 pub fn Histories.new() -> Histories {
   claim every entry: Entry { not result.has(entry) }
 
-  Histories { by_screw: Map() }
+  Histories { by_screw: Map(), total: 0 }
 }
 
 pub fn Histories.has(self, entry: Entry) -> Bool {
@@ -29,9 +30,7 @@ pub fn Histories.has(self, entry: Entry) -> Bool {
 pub fn Histories.size(self) -> Int {
   claim result == @by_screw.values().sum(rundowns => rundowns.size)
 
-  var size = 0
-  for _, rundowns in @by_screw { size += rundowns.size }
-  size
+  @total
 }
 
 pub fn Histories.add(edit self, entry: Entry) {
@@ -46,7 +45,7 @@ pub fn Histories.add(edit self, entry: Entry) {
     }
   }
 
-  @by_screw.get_or_insert(entry.screw, Set()).add(entry.rundown)
+  if @by_screw.get_or_insert(entry.screw, Set()).add(entry.rundown) { @total += 1 }
 }
 
 pub fn Histories.add_all(edit self, entries: [Entry]) {
