@@ -234,6 +234,16 @@ test "a log that's cut short or has a wrong byte is damaged" {
   expect_damage()
 }
 
+test "opening a damaged store keeps what's left of its last batch" {
+  _ = keep(List.filled_by(500, second => entry("a", second)))
+  var saved = io.read("store/rundowns.0")
+  saved.truncate(8000)
+  io.save("store/rundowns.0", saved)
+
+  expect open("store") fails error.Error { cause: :damaged, .. }
+  expect io.read("store/rundowns.0").size == saved.size
+}
+
 test "a tally that's missing or cut short is damage" {
   _ = fill_store(each(false, true))
   expect io.read_text("store/tally") == "4\n"
