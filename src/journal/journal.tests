@@ -215,10 +215,17 @@ fn fill_store(has_checkpoint: Bool) -> Text {
   if has_checkpoint { "store/rundowns.1" } else { "store/rundowns.0" }
 }
 
+fn store_files() -> List<(Text, List<u8>)> {
+  io.list_names("store").map(name => (name, io.read("store/{name}")))
+}
+
+// A damaged store is refused, and is left just as it was found.
 fn expect_damage() {
+  found = store_files()
   expect read("store") fails error.Error { cause: :damaged, .. }
   expect open("store") fails error.Error { cause: :damaged, .. }
   expect read("store") fails error.Error { cause: :damaged, .. }  // Opening it hasn't hidden that.
+  expect store_files() == found
 }
 
 test "a log that's cut short or has a wrong byte is damaged" {
@@ -242,6 +249,15 @@ test "opening a damaged store keeps what's left of its last batch" {
 
   expect open("store") fails error.Error { cause: :damaged, .. }
   expect io.read("store/rundowns.0").size == saved.size
+}
+
+test "a log that has lost either of its files, or both, is damaged" {
+  _ = fill_store(each(false, true))
+  for name in each("rundowns.0", "rundowns.1", "rundowns.0 rundowns.1").words() {
+    io.remove("store/{name}")
+  }
+
+  expect_damage()
 }
 
 test "a tally that's missing or cut short is damage" {
