@@ -45,11 +45,12 @@
   may have been kept whole without being acknowledged.
 - A command waits while an `ingest` is using the store.
 - Only `ingest` makes a store. Asking about one that's missing or damaged is an error, and so is
-  an `ingest` into a damaged one.
+  an `ingest` into a damaged one. That leaves the store as it was, unless it has lost both its tally
+  and a file of its log.
 - A store is damaged if it has fewer rundowns than at its last acknowledgment, or has lost its file
-  `tally`, which gives that number. One loss can't be told from a crash, and gives no error: of both
-  the tally and the log's record that there was one. That record is the first, except in a store
-  from before there were tallies.
+  `tally`, which gives that number, or a file of its log. One loss can't be told from a crash, and
+  gives no error: of both the tally and the log's record that there was one. That record is the
+  first, except in a store from before there were tallies.
 - `ingest` says on standard error when it makes a store, even if the inbox is empty.
 - The store's files are made readable only by the user who first runs `ingest`.
 - In an export, a name that a spreadsheet would run as a formula gets a ' before it.

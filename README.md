@@ -39,7 +39,7 @@ recorded between the two. Rundowns may arrive in any order, and more than once.
   may then be wrong until you've ingested the lost batches again.
 
 Each command loads the whole store. A million rundowns take about 50 MB of disk, 120 MB of memory
-and half a second to load.
+and half a second to load. `ingest` loads it twice, to look for damage before it changes anything.
 
 ## What's proved
 **Verdicts**
@@ -87,7 +87,8 @@ Besides the jobs named above:
 - That the files hold the acknowledged batches, each whole, after a kill, a power loss or a disk
   fault, even during a checkpoint, and that none of those makes a store look damaged. NOTES.md says
   what happens to the batch that was under way.
-- That a log that's cut short or changed at any byte of its records is reported as damaged.
+- That a log that's cut short or changed at any byte of its records is reported as damaged, and is
+  left as it was.
 - That commands which overlap take turns.
 - The reports from end to end, which are compared line by line with a plain model.
 

@@ -57,7 +57,6 @@ fn main() -> u8 {
     match e {
       io.Error { reason: :closed, .. } => 141  // The reader went away, as `head` does.
       io.Error(failure) => report(2, "{failure}")
-      error.Error { cause: :missing, .. } => report(2, "there's no store in that folder")
       error.Error(failure) => report(2, failure.operator_message())
     }
   }

@@ -60,6 +60,10 @@ pub fn open(folder: Path) -> Journal {
 
   io.make_folders(folder)
   lock = io.lock("{folder}/")
+
+  // Opening the log removes a broken last record, so any damage has to be found before that.
+  _ = load(folder)
+
   var held = Histories.new(), is_marked = false
   var log = wal.open_blocking(folder, log_name, record => {
     claim last replay(_, _, saved) returned result and saved == record
@@ -85,12 +89,24 @@ pub fn read(folder: Path) -> Histories {
   }
 
   _lock = io.lock("{folder}/", shared: true)
+  load(folder) else fail error.failed("there's no store in that folder", :missing, :store)
+}
+
+// Changes nothing. It returns none if no store has been made, and fails if the store is damaged.
+fn load(folder: Path) -> Histories? {
+  claim if succeeds and result is some(held) {
+    last check_tally(_, checked, _) returned _ and identical(checked, held)
+  }
+
   var held = Histories.new(), is_marked = false
   wal.read(folder, log_name, record => {
     claim last replay(_, _, saved) returned result and saved == record
 
     replay(edit held, edit is_marked, record)
-  })
+  }) catch error.Error { cause: :missing, .. } {
+    if (tally.read(folder) else 0) > 0 { fail tally.damaged("a file of its log is missing") }
+    return none
+  }
 
   _ = check_tally(folder, held, is_marked)
   held
