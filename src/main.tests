@@ -141,6 +141,14 @@ test "a mistyped store isn't taken for one with no rejections" with scenarios {
   })
 }
 
+test "a copy with only empty files isn't taken for a store with no rejections" with scenarios {
+  with_tool(() => {
+    for name in ["rundowns.0", "rundowns.1"] { write_file("copy/{name}", "") }
+    expect run_command("rejected copy")
+      == CommandResult { exit_code: 2, stderr: "rundown: there's no store in that folder\n" }
+  })
+}
+
 test "a damaged store is reported, and gives no verdicts" with scenarios {
   with_tool(() => {
     _ = output("ingest store early")
