@@ -88,6 +88,9 @@ pub fn read(folder: Path) -> Histories {
     last check_tally(_, checked, _) returned _ and identical(checked, result)
   }
 
+  // Only a tally can vouch that there are no rundowns.
+  claim if succeeds and result.size() == 0 { last tally.read returned some(_) }
+
   _lock = io.lock("{folder}/", shared: true)
   load(folder) else fail error.failed("there's no store in that folder", :missing, :store)
 }

@@ -271,6 +271,16 @@ test "a tally that's missing or cut short is damage" {
   expect_damage()
 }
 
+test "a copy without its tally gives no verdicts, however much of the log it has" {
+  file = fill_store(each(false, true))
+  io.remove("store/tally")
+  var saved = copy Fs.files.get(file) else panic("the log is in this file")
+  end = saved.find_last_where(byte => byte != 0) else panic("it has records")
+  saved.truncate(each(0..=end))
+  Fs.write_file(file, saved)
+  expect read("store") fails error.Error { cause: :damaged | :missing, .. }
+}
+
 test "a store from before there were tallies is read, and is given one" {
   {
     io.make_folders("store")
