@@ -13,6 +13,9 @@
 - **Can the nutrunners' clocks be trusted?** We assume so, since nothing else orders rundowns that
   arrive out of order. A time far in the future is accepted, and counts as the screw's latest.
 - **When is a shift?** The spec doesn't say, so `export` takes its start and its end.
+- **Are there still stores from before there were tallies?** We assume so, and read a log that has
+  rundowns but no record of a tally. So if such a store loses its end, and any tally that it has
+  gained, that may give no error. If there are none left, every store could be made to need a tally.
 
 ## Rules that must always hold
 1. A rejected screw stays rejected until it has been loosened, by a negative angle, and then
@@ -48,9 +51,8 @@
   an `ingest` into a damaged one. That leaves the store as it was, unless it has lost both its tally
   and a file of its log.
 - A store is damaged if it has fewer rundowns than at its last acknowledgment, or has lost its file
-  `tally`, which gives that number, or a file of its log. One loss can't be told from a crash, and
-  gives no error: of both the tally and the log's record that there was one. That record is the
-  first, except in a store from before there were tallies.
+  `tally`, which gives that number, or a file of its log. A folder with no tally and no records
+  isn't a store yet, so `ingest` starts one there.
 - `ingest` says on standard error when it makes a store, even if the inbox is empty.
 - The store's files are made readable only by the user who first runs `ingest`.
 - In an export, a name that a spreadsheet would run as a formula gets a ' before it.

@@ -33,8 +33,8 @@ recorded between the two. Rundowns may arrive in any order, and more than once.
   has its screw's current verdict, and says whether a rejection is `open` or `superseded`.
 - **The exit code** is 1 for a refused batch or an unknown screw, and 2 for any other failure.
 - **A damaged store,** such as an unfinished copy, gives no verdicts. It's noticed because its file
-  `tally` counts every rundown that was acknowledged. NOTES.md gives the one loss that isn't noticed.
-  Copy a store between runs of `ingest`.
+  `tally` counts every rundown that was acknowledged. A store that began before there were tallies
+  has a gap, which NOTES.md gives. Copy a store between runs of `ingest`.
   If you have no good copy, `echo 0 > store/tally` accepts a log that has lost its end. Its verdicts
   may then be wrong until you've ingested the lost batches again.
 
@@ -80,7 +80,7 @@ the store, a commit and a checkpoint add records to the log.
 
 ## What's checked at run time
 - Each command checks that the store has at least as many rundowns as its tally says, and the log
-  checks each record's checksum. A store that's cut short within the limit given above isn't noticed.
+  checks each record's checksum. A store with no rundowns is only believed if it has a tally.
 
 ## What's only tested
 Besides the jobs named above:

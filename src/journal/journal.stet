@@ -111,7 +111,8 @@ fn load(folder: Path) -> Histories? {
     return none
   }
 
-  _ = check_tally(folder, held, is_marked)
+  tallied = check_tally(folder, held, is_marked)
+  if tallied is none and held.size() == 0 { return none }
   held
 }
 
