@@ -1,3 +1,4 @@
+import file_details
 import sim
 import system { FakeDisk, FakeLog }
 import rules/rundown { Angle, Outcome, Rundown, Torque }
@@ -320,4 +321,26 @@ test "a batch that's sent again after a kill is in the tally for good" {
     Disk.restart(each(0..10))
     expect tally.read("store") == 1
   }
+}
+
+// Returns the mode, the owner and the group of each of the store's files.
+fn access() -> List<(Int, Int, Int)> {
+  io.list_names("store").map(name => {
+    found = file_details.metadata("store/{name}", follow: false) else panic("it was listed")
+    (found.mode, found.user, found.group)
+  })
+}
+
+test "a store starts private, and then keeps the owner and the readers that it's given" {
+  _ = open("store")
+  expect access() == List.filled(3, (0o600, 0, 0))
+
+  (mode, user, group) = each((0o600, 0, 0), (0o640, 0, 50), (0o600, 1000, 1000))
+  for name in io.list_names("store") {
+    file_details.chmod("store/{name}", mode)
+    file_details.chown("store/{name}", user, group)
+  }
+
+  commit_with_checkpoints()
+  expect access() == List.filled(3, (mode, user, group))
 }
