@@ -54,5 +54,6 @@
   `tally`, which gives that number, or a file of its log. A folder with no tally and no records
   isn't a store yet, so `ingest` starts one there.
 - `ingest` says on standard error when it makes a store, even if the inbox is empty.
-- The store's files are made readable only by the user who first runs `ingest`.
+- The store's files are made readable only by the user who first runs `ingest`, and then keep any
+  owner, group and mode that they're given. `ingest` fails if its user isn't root or in that group.
 - In an export, a name that a spreadsheet would run as a formula gets a ' before it.

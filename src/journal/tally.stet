@@ -12,7 +12,11 @@ pub fn read(folder: Path) -> Int? {
 }
 
 // All of these rundowns have to be safe on disk, or a crash would look like damage.
-pub fn save(folder: Path, count: Int) { io.save_private("{folder}/tally", "{count}\n") }
+pub fn save(folder: Path, count: Int) {
+  // Like the log, it starts private, and then keeps whatever access it's given.
+  file: Path = "{folder}/tally"
+  if io.exists(file) { io.save(file, "{count}\n") } else { io.save_private(file, "{count}\n") }
+}
 
 pub fn damaged(reason: error.Sentence) -> error.Error {
   error.failed("the journal is damaged: {reason}", :damaged, :store)
