@@ -274,6 +274,19 @@ test "names that are nearly alike are different screws in every report" with sce
   })
 }
 
+test "a rejection can't hide under a name that has an invisible character" with scenarios {
+  with_tool(() => {
+    // A byte-order mark lands in a name when two files are joined.
+    name = each("\u{feff}A", "A\u{200b}", "A \u{200b}")
+    write_file("in/1.csv", "{header}{name},2027-01-07T06:01:00Z,reject,1,2\n")
+    ran = run_command("ingest store in")
+    expect ran.exit_code == 1 and ran.stdout == ""
+    expect ran.stderr.starts_with(
+      "rundown: 1.csv was refused: line 2: the screw has to have a name"
+    )
+  })
+}
+
 test "a microsecond separates rundowns, and shifts" with scenarios {
   with_tool(() => {
     write_file(
