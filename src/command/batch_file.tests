@@ -89,13 +89,26 @@ fn line_for(entry: Entry) -> Text {
 
 fn file_of(entries: [Entry]) -> Text { header + entries.map(entry => line_for(entry)).join("") }
 
-fn has_space_around(name: Str) -> Bool {
+// The characters that Unicode says aren't drawn.
+const invisible = chars_with("Default_Ignorable_Code_Point")
+
+fn chars_with(property: Str) -> Set<Char> {
+  ranges = unicode.property_ranges(property) else panic("Unicode has that property")
+  var chars = Set<Char>()
+  for range in ranges.chunks(2) {
+    for code in range[0]..=range[1] { chars.add(Char.of(u32(code)) else panic("it's a character")) }
+  }
+
+  chars
+}
+
+fn hides_something(name: Str) -> Bool {
   chars = name.char_list()
-  chars[0].is_space() or chars[chars.size - 1].is_space()
+  chars[0].is_space() or chars[chars.size - 1].is_space() or chars.any(c => invisible.has(c))
 }
 
 fn check_read_back(sent: [Entry]) {
-  if sent.any(entry => has_space_around(entry.screw)) {
+  if sent.any(entry => hides_something(entry.screw)) {
     expect refusal(file_of(sent)) is some(reason) and reason.ends_with(BadCell.screw.message)
   } else {
     expect entries_in(file_of(sent)) == Set.of(sent)
@@ -108,6 +121,15 @@ test "every visible character of a name is kept as it is" {
   sent = names.map(name => Entry { screw: Screw.of(name) else panic("it's a name"), rundown })
   check_read_back(sent)
   check_read_back(sent + [Entry { screw: "a\u{2003}", rundown }])
+}
+
+test "no invisible character is accepted anywhere in a name" {
+  for hidden in invisible {
+    for name in ["{hidden}", "{hidden}A1", "A{hidden}1", "A1{hidden}"] {
+      expect refusal("{header}{name},2027-01-07T06:00:00Z,reject,1,2\n")
+        == "line 2: {BadCell.screw.message}"
+    }
+  }
 }
 
 // A time from the years 0 to 9999, which are those that a file can give.
