@@ -31,8 +31,9 @@
   A tightening with a negative angle isn't a loosening.
 - A screw that has never been tightened is `loose`, and so is one that passed and was loosened at
   the same instant.
-- Screws' names are compared exactly. One that's empty, has a control character or has any kind of
-  space at either end, such as a no-break space, is refused.
+- Screws' names are compared exactly. One is refused if it's empty, has any kind of space at either
+  end, or has a control or invisible character, such as a zero-width space or joiner. Such a name
+  that's already in a store is still reported.
 - Torques and angles are never rounded: too many decimals refuse the batch. Times are kept to the
   microsecond, and are printed in UTC.
 - `history` lists rundowns by time. A tie goes by result (pass, reject, loosen), then by angle, and

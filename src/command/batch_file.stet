@@ -68,7 +68,7 @@ fn read_rows(edit batch: Batch, text: Str) {
 }
 
 table BadCell | message: Str {
-  screw       | "the screw has to have a name, with no control characters and no space around it"
+  screw       | "the screw has to have a name, with no hidden characters and no space around it"
   time        | "the time has to be like 2027-01-07T06:00:00Z, with its zone"
   outcome     | "the result has to be pass, reject or loosen"
   torque      | "the torque has to be a number in range, with at most 3 decimals"
@@ -96,8 +96,9 @@ fn read_entry(row: csv.Reader) -> Entry {
 
   screw = Screw.of(Text(cell(row, "screw"))) else fail BadCell.screw
 
-  // `Screw` only rules out ASCII spaces. It can't be narrowed, since a store may hold such a name.
+  // These would pass for another name. `Screw` can't rule them out, since a store may hold some.
   if unicode.trim(screw).size != screw.size { fail BadCell.screw }
+  if screw.chars.any(c => unicode.is_default_ignorable(c)) { fail BadCell.screw }
 
   moment = time.parse(cell(row, "time")) else fail BadCell.time
   outcome = Outcome.from_name(cell(row, "result")) else fail BadCell.outcome
