@@ -11,7 +11,15 @@
 - **What does "between" mean when times tie?** Strictly between, so a loosening at the same instant
   as the rejection or the re-tightening clears nothing.
 - **Can the nutrunners' clocks be trusted?** We assume so, since nothing else orders rundowns that
-  arrive out of order. A time far in the future is accepted, and counts as the screw's latest.
+  arrive out of order. A time far in the future is accepted, and counts as the screw's latest. So a
+  loosening and a pass that are dated 2099 by mistake supersede every rejection until then, and the
+  screw shows as passed. The alternative is to refuse times that are ahead of the station's clock.
+- **Are names that only look alike one screw?** We say no, so a rejection under one doesn't show
+  under the other. That covers ü written as one character or two, a no-break space inside a name,
+  and a Cyrillic А. The alternative is to allow only the characters that the line really uses.
+- **How does a batch say that it's complete?** It doesn't, so a file that's cut at the end of a line
+  is acknowledged without its later rows. The controller has to rename a file into place to avoid
+  that. The alternative is a last line that gives the number of rows.
 - **When is a shift?** The spec doesn't say, so `export` takes its start and its end.
 - **Are there still stores from before there were tallies?** We assume so, and read a log that has
   rundowns but no record of a tally. So if such a store loses its end, and any tally that it has
@@ -35,19 +43,21 @@
   end, or has a control or invisible character, such as a zero-width space or joiner. Such a name
   that's already in a store is still reported.
 - Torques and angles are never rounded: too many decimals refuse the batch. Times are kept to the
-  microsecond, and are printed in UTC.
+  microsecond, and are printed in UTC. A leap second counts as the second after it.
 - `history` lists rundowns by time. A tie goes by result (pass, reject, loosen), then by angle, and
   then by torque, with none first. Its total has every angle, even of a loosening that doesn't count.
 - `export` lists rundowns by time, then by screw, and then as `history` does. It and `rejected` order
   names by their bytes.
-- A batch's columns may come in any order, and other columns are ignored.
+- A batch's columns may come in any order, and other columns are ignored. No two may have the same
+  name, even if they're ignored.
 - `ingest` takes batches in order of name. It ignores names that begin with a dot or don't end in
   .csv, so the controller can write under such a name and then rename the file.
 - A file that's read while it's still growing is refused if it ends inside a line. Otherwise its
   rows so far are kept as a batch, and the next `ingest` adds the rest.
 - If the store can't be written, `ingest` stops. As after a crash, the batch that was under way
   may have been kept whole without being acknowledged.
-- A command waits while an `ingest` is using the store.
+- A command waits while an `ingest` is using the store, and `ingest` waits for its output to be read.
+  So a script that asks about the store as it reads a long run's acknowledgments can hang.
 - Only `ingest` makes a store. Asking about one that's missing or damaged is an error, and so is
   an `ingest` into a damaged one. That leaves the store as it was, unless it has lost both its tally
   and a file of its log.
@@ -57,4 +67,5 @@
 - `ingest` says on standard error when it makes a store, even if the inbox is empty.
 - The store's files are made readable only by the user who first runs `ingest`, and then keep any
   owner, group and mode that they're given. `ingest` fails if its user isn't root or in that group.
-- In an export, a name that a spreadsheet would run as a formula gets a ' before it.
+- In an export, a name that a spreadsheet would run as a formula gets a ' before it, or after a `;`
+  inside it. So ingesting an export would file such a name's rundowns under another screw.

@@ -59,12 +59,14 @@ and half a second to load. `ingest` loads it twice, to look for damage before it
 - In memory, a history has each rundown once. A commit adds exactly its batch, or nothing if it fails.
 - A commit gives the log at most one record, whose bytes hold exactly the rundowns that are new. It
   succeeds only once the log has confirmed those, and what it recovered from any crash. `ingest`
-  prints an acknowledgment only after a commit has succeeded, and the tally has been brought up to date.
+  prints an acknowledgment only after a commit has succeeded, and the tally has been brought up to
+  date. That the line names the right file and counts, and the exit code, are only tested.
 - A checkpoint's records hold exactly the rundowns in memory, and `ingest` asks for one, if it's due,
   after each commit.
 - Replaying a record adds exactly its rundowns, and one that can't be read is refused.
-- These proofs stop at the calls to Stet's log, server/wal. That a checkpoint's records get to it,
-  and that the next command gets all the records back, is only tested.
+- These proofs stop at the calls that save the tally and those to Stet's log, server/wal. That the
+  tally and a checkpoint's records get to the disk, and that the next command gets them and all the
+  other records back, is only tested.
 
 **Reports**
 - `history` begins with the screw's verdict, and ends with the exact sum of all its angles, which
@@ -80,7 +82,7 @@ the store, a commit and a checkpoint add records to the log.
 
 ## What's checked at run time
 - Each command checks that the store has at least as many rundowns as its tally says, and the log
-  checks each record's checksum. A store with no rundowns is only believed if it has a tally.
+  checks each record's checksum. A report only takes a store to be empty if it has a tally.
 
 ## What's only tested
 Besides the jobs named above:
@@ -89,6 +91,7 @@ Besides the jobs named above:
   what happens to the batch that was under way.
 - That a log that's cut short or changed at any byte of its records is reported as damaged, and is
   left as it was.
+- That the store's files keep their owner, group and mode.
 - That commands which overlap take turns.
 - The reports from end to end, which are compared line by line with a plain model.
 
