@@ -1,26 +1,10 @@
 # Notes
 
 ## Open questions about the spec
-- **What counts as acknowledging?** Saving a batch and saying so can't be one step. A crash between
-  the two leaves that one batch held, whole, without its line printed. The next `ingest`
-  acknowledges it, and doesn't store it again.
-- **What is a screw that passed and was then loosened?** The spec has only pass and reject. It would
-  be unsafe to call it passed, so its verdict is `loose`. It isn't listed as rejected.
-- **What makes two rundowns the same?** The spec gives them no id. They're the same if their screw,
-  time, result, torque and angle all are. Two that differ in any of those are both kept.
-- **What does "between" mean when times tie?** Strictly between, so a loosening at the same instant
-  as the rejection or the re-tightening clears nothing.
 - **Can the nutrunners' clocks be trusted?** We assume so, since nothing else orders rundowns that
   arrive out of order. A time far in the future is accepted, and counts as the screw's latest. So a
   loosening and a pass that are dated 2099 by mistake supersede every rejection until then, and the
   screw shows as passed. The alternative is to refuse times that are ahead of the station's clock.
-- **Are names that only look alike one screw?** We say no, so a rejection under one doesn't show
-  under the other. That covers ü written as one character or two, a no-break space inside a name,
-  and a Cyrillic А. The alternative is to allow only the characters that the line really uses.
-- **How does a batch say that it's complete?** It doesn't, so a file that's cut at the end of a line
-  is acknowledged without its later rows. The controller has to rename a file into place to avoid
-  that. The alternative is a last line that gives the number of rows.
-- **When is a shift?** The spec doesn't say, so `export` takes its start and its end.
 - **Are there still stores from before there were tallies?** We assume so, and read a log that has
   rundowns but no record of a tally. So if such a store loses its end, and any tally that it has
   gained, that may give no error. If there are none left, every store could be made to need a tally.
@@ -35,25 +19,36 @@
 6. Angles are kept exactly, in hundredths of a degree, and adding up a screw's never overflows.
 
 ## Other rules that a user would notice
+- Saving a batch and acknowledging it are two steps. A crash between them leaves that one batch held,
+  whole, without its line printed. The next `ingest` acknowledges it, and doesn't store it again.
+- Two rundowns are the same if their screw, time, result, torque and angle all are. Two that differ
+  in any of those are both kept.
+- "Between" is strict, so a loosening at the same instant as the rejection or the re-tightening
+  clears nothing.
 - A loosening whose angle is zero or positive is kept in the history, but doesn't affect the verdict.
   A tightening with a negative angle isn't a loosening.
-- A screw that has never been tightened is `loose`, and so is one that passed and was loosened at
-  the same instant.
+- A screw that passed and was then loosened, even at the same instant, is `loose`, and so is one that
+  has never been tightened. It isn't listed as rejected.
 - Screws' names are compared exactly. One is refused if it's empty, has any kind of space at either
   end, or has a control or invisible character, such as a zero-width space or joiner. Such a name
   that's already in a store is still reported.
+- Names that only look alike are different screws, so a rejection under one doesn't show under the
+  other. That covers ü written as one character or two, a no-break space inside a name, and a
+  Cyrillic А.
 - Torques and angles are never rounded: too many decimals refuse the batch. Times are kept to the
   microsecond, and are printed in UTC. A leap second counts as the second after it.
 - `history` lists rundowns by time. A tie goes by result (pass, reject, loosen), then by angle, and
   then by torque, with none first. Its total has every angle, even of a loosening that doesn't count.
+- A shift is whatever start and end `export` is given.
 - `export` lists rundowns by time, then by screw, and then as `history` does. It and `rejected` order
   names by their bytes.
 - A batch's columns may come in any order, and other columns are ignored. No two may have the same
   name, even if they're ignored.
 - `ingest` takes batches in order of name. It ignores names that begin with a dot or don't end in
   .csv, so the controller can write under such a name and then rename the file.
-- A file that's read while it's still growing is refused if it ends inside a line. Otherwise its
-  rows so far are kept as a batch, and the next `ingest` adds the rest.
+- A batch doesn't say that it's complete. A file that's cut short, or still growing, is refused if it
+  ends inside a line. Otherwise it's acknowledged without its later rows, which the next `ingest` adds
+  if they've come. The controller has to rename a file into place to avoid that.
 - If the store can't be written, `ingest` stops. As after a crash, the batch that was under way
   may have been kept whole without being acknowledged.
 - A command waits while an `ingest` is using the store, and `ingest` waits for its output to be read.
