@@ -124,6 +124,34 @@ test "a loosening that arrives late clears the rejection before it" with scenari
   })
 }
 
+const future_time = "the time is more than ten minutes in the future, by the station's clock"
+
+test "a wrong clock can't pass a rejected screw" with scenarios {
+  with_tool(() => {
+    write_file(
+      "in/1.csv",
+      """
+        screw,time,result,torque,angle
+        door-2,2025-03-04T06:00:00Z,reject,7.9,38
+        door-1,2099-01-07T06:00:00Z,loosen,,-360
+        door-1,2099-01-07T06:01:00Z,pass,12,90
+
+        """,
+    )
+    write_file("in/2.csv", "{header}door-1,2025-03-04T06:00:00Z,reject,8.1,41.5\n")
+    ran = run_command("ingest store in")
+    expect output("history store door-1").lines()[0] == "door-1: rejected"
+    expect ran == CommandResult {
+      exit_code: 1,
+      stdout: "acknowledged 2.csv: 1 new, 0 already held\n",
+      stderr: "rundown: 1.csv was refused: line 3: {future_time}\n",
+    }
+
+    expect output(export_all)
+      == "{export_header}door-1,2025-03-04T06:00:00.000Z,reject,8.100,41.50,open,rejected\n"
+  })
+}
+
 test "an unknown screw has no verdict" with scenarios {
   with_tool(() => {
     expect run_command("history store Z")
