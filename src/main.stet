@@ -14,6 +14,11 @@ import server/wal
 claim never uses wal.BlockingLog.append except [journal.open, journal.Journal.commit]
 claim never uses wal.BlockingLog.checkpoint_if_due except [journal.Journal.checkpoint_if_due]
 
+// Nothing is added whose time is more than ten minutes ahead of the station's clock.
+claim before journal.Journal.commit(_, batch) {
+  last Clock.now returned now and every entry in batch.entries { entry.rundown.time <= now + 10m }
+}
+
 // Keeps each screw's rundowns and verdict in the folder STORE.
 type Command =
   | ingest(store: cli.File, inbox: cli.File)  // keep the batches that are in the folder INBOX
