@@ -1,10 +1,6 @@
 # Notes
 
 ## Open questions about the spec
-- **Can the nutrunners' clocks be trusted?** We assume so, since nothing else orders rundowns that
-  arrive out of order. A time far in the future is accepted, and counts as the screw's latest. So a
-  loosening and a pass that are dated 2099 by mistake supersede every rejection until then, and the
-  screw shows as passed. The alternative is to refuse times that are ahead of the station's clock.
 - **Are there still stores from before there were tallies?** We assume so, and read a log that has
   rundowns but no record of a tally. So if such a store loses its end, and any tally that it has
   gained, that may give no error. If there are none left, every store could be made to need a tally.
@@ -17,6 +13,8 @@
 4. After any crash, every acknowledged rundown is there, once, however often it was sent.
 5. A batch is kept whole or not at all, and nothing is kept of one that was refused.
 6. Angles are kept exactly, in hundredths of a degree, and adding up a screw's never overflows.
+7. No rundown is added whose time is more than ten minutes ahead of the station's clock.
+8. What a report says of a store never depends on when it's asked.
 
 ## Other rules that a user would notice
 - Saving a batch and acknowledging it are two steps. A crash between them leaves that one batch held,
@@ -37,6 +35,7 @@
   Cyrillic А.
 - Torques and angles are never rounded: too many decimals refuse the batch. Times are kept to the
   microsecond, and are printed in UTC. A leap second counts as the second after it.
+- A row from the future refuses its batch even if the store already holds that rundown.
 - `history` lists rundowns by time. A tie goes by result (pass, reject, loosen), then by angle, and
   then by torque, with none first. Its total has every angle, even of a loosening that doesn't count.
 - A shift is whatever start and end `export` is given.

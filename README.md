@@ -25,6 +25,10 @@ recorded between the two. Rundowns may arrive in any order, and more than once.
 - **A batch** is a .csv file with those five columns, ending in a line break. Times need a zone,
   torque is in newton metres with up to 3 decimals, and angles are in degrees with up to 2. Only a
   loosening may leave out its torque. One bad row refuses the whole batch, but not the others.
+- **A time** may be at most ten minutes ahead of the station's clock when its batch is read. A row
+  with a later one is bad. That's the only check on clocks: one that's behind, or only a little ahead,
+  goes unnoticed, and a refused batch is accepted once its times have come, so take a misdated one out
+  of the inbox. Rundowns that are already in a store count whatever their times are.
 - **`ingest`** never changes the inbox, and is safe to run again at any time. You can delete a
   complete batch once its `acknowledged` line has been printed.
 - **A verdict** is `rejected` while any rejection is still open. Otherwise it's `passed`, or `loose`
@@ -52,6 +56,8 @@ and half a second to load. `ingest` loads it twice, to look for damage before it
 **Reading a batch**
 - If a file is accepted, its batch has the rundown of each row and no others. Each is under the very
   name in its row, with that row's time, result, torque and angle. `ingest` commits it as it was read.
+- No rundown is committed whose time is more than ten minutes ahead of the latest reading of the
+  station's clock, and a row is only called `future` if it's further ahead than that.
 - Splitting the file into cells is only tested. So are which files are read, that a good file is
   accepted, and which names are refused.
 
@@ -77,8 +83,9 @@ and half a second to load. `ingest` loads it twice, to look for damage before it
 - Turning a rundown, a row or a name into text is only tested, and so is getting from the command
   line to the right report.
 
-The compiler also checks that a batch is committed or abandoned on every path, and that only opening
-the store, a commit and a checkpoint add records to the log.
+The compiler also checks that a batch is committed or abandoned on every path, that only opening
+the store, a commit and a checkpoint add records to the log, and that only reading a batch asks what
+time it is, so no report depends on when it's asked for.
 
 ## What's checked at run time
 - Each command checks that the store has at least as many rundowns as its tally says, and the log

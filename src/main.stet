@@ -19,6 +19,9 @@ claim before journal.Journal.commit(_, batch) {
   last Clock.now returned now and every entry in batch.entries { entry.rundown.time <= now + 10m }
 }
 
+// Only a new batch is compared with the clock, so a report can't depend on when it's asked for.
+claim never uses Clock.now except [ingest.read_batch]
+
 // Keeps each screw's rundowns and verdict in the folder STORE.
 type Command =
   | ingest(store: cli.File, inbox: cli.File)  // keep the batches that are in the folder INBOX

@@ -152,6 +152,56 @@ test "a wrong clock can't pass a rejected screw" with scenarios {
   })
 }
 
+// Sets the station's clock, which then runs on from there.
+fn set_clock(stamp: Str) {
+  wanted = time.parse(stamp) else panic("it's a time")
+  scenarios.move_clock(wanted - Moment.from_ms(scenarios.checkpoint().at))
+}
+
+test "a batch that was refused is accepted once its times have come" with scenarios {
+  with_tool(() => {
+    set_clock("2027-01-07T13:49:59Z")
+    expect run_command("ingest store late") == CommandResult {
+      exit_code: 1,
+      stderr: "rundown: 2.csv was refused: line 4: {future_time}\n",
+    }
+
+    scenarios.wait(1s)
+    expect output("ingest store late") == "acknowledged 2.csv: 3 new, 0 already held\n"
+  })
+}
+
+test "a batch is compared with the clock when it's read, and not when ingest starts"
+    with scenarios {
+  with_tool(() => {
+    set_clock("2027-01-07T13:00:00Z")
+    process = scenarios.main_host().run_function(() => {
+      _lock = io.lock("store/")
+      waiting = start_command("ingest store late")
+      scenarios.wait(1s)
+      set_clock("2027-01-07T14:00:00Z")
+      waiting
+    })
+
+    expect process.wait_for_exit(1m) == 0
+    expect process.stdout() == "acknowledged 2.csv: 3 new, 0 already held\n"
+  })
+}
+
+test "a store's rundowns are reported alike whatever the clock says" with scenarios {
+  with_tool(() => {
+    _ = output("ingest store early")
+    _ = output("ingest store late")
+    report = each("history store A", "rejected store", export_all)
+    expected = output(report)
+
+    set_clock(each("2001-01-01T00:00:00Z", "2027-01-07T05:50:30Z", "2099-01-01T00:00:00Z"))
+    expect output(report) == expected
+    expect output("ingest store idle") == ""
+    expect output(report) == expected
+  })
+}
+
 test "an unknown screw has no verdict" with scenarios {
   with_tool(() => {
     expect run_command("history store Z")

@@ -2,7 +2,7 @@
 # Runs the built program, $PROGRAM, on a lot of data: killed part way, and several runs at once.
 set -eu
 
-everything='--from 2027-01-01T00:00:00Z --to 2028-01-01T00:00:00Z'
+everything='--from 2025-01-01T00:00:00Z --to 2026-01-01T00:00:00Z'
 batches=${BATCHES:-40}
 rows=5000
 
@@ -24,11 +24,11 @@ awk -v batches="$batches" 'BEGIN {
     print "screw,time,result,torque,angle" > file
     for (i = 0; i < 1000; i++) {
       name = "body-" batch "-" i
-      print name "a,2027-01-07T06:02:00Z,pass,12,90" > file
-      print name "a,2027-01-07T06:00:00Z,reject,8,41.5" > file
-      print name "a,2027-01-07T06:01:00Z,loosen,,-360" > file
-      print name "b,2027-01-07T06:03:00Z,reject,8,41.5" > file
-      print name "c,2027-01-07T06:04:00Z,reject,8,41.5" > file
+      print name "a,2025-03-04T06:02:00Z,pass,12,90" > file
+      print name "a,2025-03-04T06:00:00Z,reject,8,41.5" > file
+      print name "a,2025-03-04T06:01:00Z,loosen,,-360" > file
+      print name "b,2025-03-04T06:03:00Z,reject,8,41.5" > file
+      print name "c,2025-03-04T06:04:00Z,reject,8,41.5" > file
     }
     close(file)
   }
@@ -69,7 +69,7 @@ expect_equal 'batches added' "$(cat run? | grep -c ": $rows new")" "$batches"
 mkdir long
 awk 'BEGIN {
   print "screw,time,result,torque,angle"
-  for (i = 199999; i >= 0; i--) printf "X,2027-01-07T06:00:00.%06dZ,reject,1,90000000000000000\n", i
+  for (i = 199999; i >= 0; i--) printf "X,2025-03-04T06:00:00.%06dZ,reject,1,90000000000000000\n", i
 }' > long/1.csv
 "$PROGRAM" ingest one long > acknowledged 2> err
 expect_equal 'total' "$("$PROGRAM" history one X | tail -n 1)" 'total angle: 18000000000000000000000.00 deg'

@@ -10,10 +10,13 @@ pub data BadBatch { reason: Text }
 
 const columns: List<Text> = ["screw", "time", "result", "torque", "angle"]
 
+// How far a nutrunner's clock may be ahead of the station's.
+const max_lead = 10m
+
 // Adds the file's rundowns to the batch. If it fails, the batch holds only some of them.
-pub fn read_into(edit batch: Batch, contents: [u8]) {
+pub fn read_into(edit batch: Batch, contents: [u8], now: Moment) {
   // The rows are read from all of the file, and it has to end in a line break.
-  claim before read_rows(_, rows) { rows.bytes == contents and contents.ends_with("\n") }
+  claim before read_rows(_, rows, _) { rows.bytes == contents and contents.ends_with("\n") }
   claim if succeeds { read_rows returned _ }
 
   claim every entry: Entry {
@@ -22,20 +25,24 @@ pub fn read_into(edit batch: Batch, contents: [u8]) {
     }
   }
 
+  claim every entry: Entry {
+    if was_read(entry) { entry.rundown.time <= now + 10m }
+  }
+
   // A line that was cut short can still look right, as an angle of 12 does in place of 125.
   if not contents.ends_with("\n") {
     fail BadBatch { reason: "it doesn't end with a line break, so it may be half written" }
   }
 
   text = contents.utf8() else fail BadBatch { reason: "it isn't UTF-8" }
-  read_rows(edit batch, text) catch csv.ParseError(e) {
+  read_rows(edit batch, text, now) catch csv.ParseError(e) {
     fail BadBatch { reason: "line {e.line}: {e.kind.message()}" }
   }
 }
 
 pub spec fn was_read(entry: Entry) -> Bool { read_entry returned entry }
 
-fn read_rows(edit batch: Batch, text: Str) {
+fn read_rows(edit batch: Batch, text: Str, now: Moment) {
   // No row is skipped, good or bad. The two other calls of `next` find the header and the end.
   claim before csv.named_reader(source, _, _) { source == text }
   claim if succeeds {
@@ -59,7 +66,7 @@ fn read_rows(edit batch: Batch, text: Str) {
   while reader.next() {
     invariant read_entry.calls.size == csv.Reader.next.calls.size - 1
 
-    entry = read_entry(reader) catch problem {
+    entry = read_entry(reader, now) catch problem {
       fail BadBatch { reason: "line {reader.line}: {problem.message}" }
     }
 
@@ -70,12 +77,13 @@ fn read_rows(edit batch: Batch, text: Str) {
 table BadCell | message: Str {
   screw       | "the screw has to have a name, with no hidden characters and no space around it"
   time        | "the time has to be like 2027-01-07T06:00:00Z, with its zone"
+  future      | "the time is more than ten minutes in the future, by the station's clock"
   outcome     | "the result has to be pass, reject or loosen"
   torque      | "the torque has to be a number in range, with at most 3 decimals"
   angle       | "the angle has to be a number in range, with at most 2 decimals"
 }
 
-fn read_entry(row: csv.Reader) -> Entry {
+fn read_entry(row: csv.Reader, now: Moment) -> Entry {
   // A row is filed under the very name that it gives, and each field is what its cell says.
   claim if succeeds {
     row.get("screw") is some(name)
@@ -94,6 +102,12 @@ fn read_entry(row: csv.Reader) -> Entry {
     result.rundown.outcome is :loosen and row.get("torque") == ""
   }
 
+  // A time may be ten minutes ahead, and is only called future if it's more than that.
+  claim if succeeds { result.rundown.time <= now + 10m }
+  claim if fails BadCell.future {
+    row.get("time") is some(stamp) and time.parse(stamp) is some(sent) and sent > now + 10m
+  }
+
   screw = Screw.of(Text(cell(row, "screw"))) else fail BadCell.screw
 
   // These would pass for another name. `Screw` can't rule them out, since a store may hold some.
@@ -101,6 +115,8 @@ fn read_entry(row: csv.Reader) -> Entry {
   if screw.chars.any(c => unicode.is_default_ignorable(c)) { fail BadCell.screw }
 
   moment = time.parse(cell(row, "time")) else fail BadCell.time
+  if moment > now + max_lead { fail BadCell.future }
+
   outcome = Outcome.from_name(cell(row, "result")) else fail BadCell.outcome
 
   // A loosening has no final torque, so it may leave that cell empty.

@@ -1,9 +1,12 @@
 const header = "screw,time,result,torque,angle\n"
 
+// No file can give a time that's later than this.
+const year_10000 = Moment.from_seconds(253_402_300_800)
+
 // Returns why the file is refused, or none if it isn't.
-fn refusal(contents: [u8]) -> Text? {
+fn refusal(contents: [u8], now: Moment = year_10000) -> Text? {
   var batch = Batch.new(), reason: Text? = none
-  read_into(edit batch, contents) catch e { reason = e.reason }
+  read_into(edit batch, contents, now) catch e { reason = e.reason }
   batch.abandon()
   reason
 }
@@ -11,7 +14,7 @@ fn refusal(contents: [u8]) -> Text? {
 fn first_entry(text: Str) -> Entry {
   var reader = csv.named_reader(text, ',')
   expect reader.next()
-  read_entry(reader)
+  read_entry(reader, year_10000)
 }
 
 test "columns are found by name, and numbers are exact" {
@@ -49,6 +52,22 @@ test "a bad cell is refused with its line" {
   expect refusal("{header}B,2027-01-07T06:00:00Z,pass,1,2\n{row}\n") == "line 3: {problem.message}"
 }
 
+test "a time may be ten minutes ahead of the clock, and no more" {
+  now = time.parse("2027-01-07T06:00:00Z") else panic("it's a time")
+  (stamp, is_future) = each(
+    ("0000-01-01T00:00:00Z", false),
+    ("2027-01-07T06:10:00Z", false),
+    ("2027-01-07T06:10:00.000001Z", true),
+    ("2027-01-07T07:10:00+01:00", false),
+    ("2027-01-07T05:10:01-01:00", true),
+    ("9999-12-31T23:59:59Z", true),
+  )
+
+  rows = "A,2027-01-07T06:00:00Z,pass,1,2\nA,{stamp},{each(Outcome.all)},1,-2\n"
+  expected: Text? = if is_future { "line 3: {BadCell.future.message}" } else { none }
+  expect refusal(header + rows, now) == expected
+}
+
 test "a file that isn't a batch is refused" {
   expect refusal("screw,time,result,angle\n") == "the header has no column called torque"
   expect refusal([0xff, '\n']) == "it isn't UTF-8"
@@ -70,7 +89,7 @@ test "a damaged byte never causes a panic" (position: u8, byte: u8) {
 // Returns the rundowns in a file that has to be accepted.
 fn entries_in(contents: [u8]) -> Set<Entry> {
   var batch = Batch.new()
-  read_into(edit batch, contents) catch e {
+  read_into(edit batch, contents, year_10000) catch e {
     batch.abandon()
     fail e
   }

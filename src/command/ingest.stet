@@ -68,7 +68,7 @@ fn is_batch_name(name: Str) -> Bool {
 
 fn read_batch(file: Path) -> Batch {
   // The batch has the rundowns that were read from this file, and no others.
-  claim before batch_file.read_into(_, parsed) {
+  claim before batch_file.read_into(_, parsed, _) {
     last io.read(path, _) returned whole and path == file and parsed == whole
   }
 
@@ -77,9 +77,17 @@ fn read_batch(file: Path) -> Batch {
     if succeeds { result.entries.has(entry) == batch_file.was_read(entry) }
   }
 
+  // None of them is from the future.
+  claim if succeeds {
+    last Clock.now returned now
+      and every entry in result.entries { entry.rundown.time <= now + 10m }
+  }
+
   contents = io.read(file) catch e { fail BadBatch { reason: "{e}" } }
   var batch = Batch.new()
-  batch_file.read_into(edit batch, contents) catch bad {
+
+  // The clock is read after the file, and for each one, since a run may wait or take a long time.
+  batch_file.read_into(edit batch, contents, Clock.now()) catch bad {
     batch.abandon()
     fail bad
   }
