@@ -65,6 +65,31 @@ test "a bad batch is abandoned whole, and doesn't hold up the next" with scenari
   })
 }
 
+test "ignored columns may share a name, but the five that are used may not" with scenarios {
+  with_tool(() => {
+    write_file(
+      "in/1.csv",
+      "screw,time,result,torque,unit,angle,unit\ndoor-1,2025-03-04T06:00:00Z,reject,8.1,Nm,41.5,deg\n",
+    )
+    write_file(
+      "in/2.csv",
+      "screw,time,result,torque,angle,angle\ndoor-2,2025-03-04T06:00:30Z,reject,7.9,38,39\n",
+    )
+    expect run_command("ingest store in") == CommandResult {
+      exit_code: 1,
+      stdout: "acknowledged 1.csv: 1 new, 0 already held\n",
+      stderr: "rundown: 2.csv was refused: line 1: two columns have the same name\n",
+    }
+
+    expect output("history store door-1") == """
+      door-1: rejected
+      2025-03-04T06:00:00.000Z  reject    8.100 Nm     41.50 deg  open
+      total angle: 41.50 deg
+
+      """
+  })
+}
+
 test "a batch that's still being written loses nothing" with scenarios {
   with_tool(() => {
     write_file("in/1.csv", early[..early.size - 2])
