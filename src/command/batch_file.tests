@@ -1,3 +1,5 @@
+import random
+
 const header = "screw,time,result,torque,angle\n"
 
 // No file can give a time that's later than this.
@@ -74,6 +76,12 @@ test "a file that isn't a batch is refused" {
   expect refusal("{header}A,B\n") is some(reason) and reason.starts_with("line 2: ")
 }
 
+test "a row has one cell for each column, even those that are ignored" {
+  ending = each("", ",Nm,", ",Nm,deg,7", ",Nm,\"deg")
+  expect refusal("\nscrew,time,result,torque,angle,unit\nA,2027-01-07T06:00:00Z,pass,1,2{ending}\n")
+    == "line 3: a row has a different number of cells than the header"
+}
+
 test "a file that's cut inside a line is refused" {
   whole = "{header}A,2027-01-07T06:00:00Z,pass,1,125\n"
   size = each(0..whole.size)
@@ -107,6 +115,44 @@ fn line_for(entry: Entry) -> Text {
 }
 
 fn file_of(entries: [Entry]) -> Text { header + entries.map(entry => line_for(entry)).join("") }
+
+// There are few names, so that repeats are common.
+table Column  | heading: Str | cell: Str              | is_used: Bool {
+  screw       | "screw"      | "A"                    | true
+  time        | "time"       | "1970-01-01T00:00:05Z" | true
+  outcome     | "result"     | "reject"               | true
+  torque      | "torque"     | "1.5"                  | true
+  angle       | "angle"      | "-2"                   | true
+  unit        | "unit"       | "Nm"                   | false
+  quoted_unit | "\"unit\""   | "\"deg,\nrad\""        | false
+  nameless    | ""           | ""                     | false
+  near_miss   | "Angle"      | "7"                    | false
+}
+
+test "only the five columns that are used decide how a file is read" (
+  ignored: List<Column>,
+  repeated: Column?,
+  missing: Column?,
+  seed: u8,
+) {
+  var chosen = Column.all.filter(column => column.is_used and column != missing)
+  chosen.extend(ignored.filter(column => not column.is_used))
+  if repeated is some(column) { chosen.push(column) }
+  var rng = random.new(seed)
+  rng.shuffle(edit chosen)
+  headings = chosen.map(column => column.heading).join(",")
+  contents = "{headings}\n{chosen.map(column => column.cell).join(",")}\n"
+
+  used = Column.all.filter(column => column.is_used)
+  if used.any(column => chosen.count(other => other == column) > 1) {
+    expect refusal(contents) == "line 1: two columns have the same name"
+  } else if used.first_where(column => not chosen.has(column)) is some(column) {
+    expect refusal(contents) == "the header has no column called {column.heading}"
+  } else {
+    rundown = Rundown { time: Moment.from_seconds(5), outcome: :reject, torque: 1.5, angle: -2 }
+    expect entries_in(contents) == Set.of([Entry { screw: "A", rundown }])
+  }
+}
 
 // The characters that Unicode says aren't drawn.
 const invisible = chars_with("Default_Ignorable_Code_Point")
