@@ -41,8 +41,8 @@
 - A shift is whatever start and end `export` is given.
 - `export` lists rundowns by time, then by screw, and then as `history` does. It and `rejected` order
   names by their bytes.
-- A batch's columns may come in any order, and other columns are ignored. No two may have the same
-  name, even if they're ignored.
+- A batch's columns may come in any order, and other columns are ignored. Those may share a name,
+  but naming one of the five twice refuses the batch.
 - `ingest` takes batches in order of name. It ignores names that begin with a dot or don't end in
   .csv, so the controller can write under such a name and then rename the file.
 - A batch doesn't say that it's complete. A file that's cut short, or still growing, is refused if it

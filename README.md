@@ -58,8 +58,8 @@ and half a second to load. `ingest` loads it twice, to look for damage before it
   name in its row, with that row's time, result, torque and angle. `ingest` commits it as it was read.
 - No rundown is committed whose time is more than ten minutes ahead of the latest reading of the
   station's clock, and a row is only called `future` if it's further ahead than that.
-- Splitting the file into cells is only tested. So are which files are read, that a good file is
-  accepted, and which names are refused.
+- Splitting the file into a header and rows of cells is only tested. So are which files are read,
+  that a good file is accepted, and which names are refused.
 
 **Keeping it**
 - In memory, a history has each rundown once. A commit adds exactly its batch, or nothing if it fails.

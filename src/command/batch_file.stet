@@ -44,7 +44,7 @@ pub spec fn was_read(entry: Entry) -> Bool { read_entry returned entry }
 
 fn read_rows(edit batch: Batch, text: Str, now: Moment) {
   // No row is skipped, good or bad. The two other calls of `next` find the header and the end.
-  claim before csv.named_reader(source, _, _) { source == text }
+  claim before csv.reader(source, _) { source == text }
   claim if succeeds {
     last csv.Reader.next returned false
       and read_entry.calls.size == csv.Reader.next.calls.size - 2
@@ -58,20 +58,63 @@ fn read_rows(edit batch: Batch, text: Str, now: Moment) {
     }
   }
 
-  var reader = csv.named_reader(text, ',')
-  if columns.first_where(name => not reader.names.has(name)) is some(name) {
-    fail BadBatch { reason: "the header has no column called {name}" }
-  }
-
-  while reader.next() {
+  // `csv.named_reader` would refuse any repeated name, even of a column that's ignored.
+  var reader = csv.reader(text, ',')
+  names = read_header(edit reader)
+  while next_row(edit reader, names.size) {
     invariant read_entry.calls.size == csv.Reader.next.calls.size - 1
 
-    entry = read_entry(reader, now) catch problem {
+    entry = read_entry(Row { names, cells: reader.row }, now) catch problem {
       fail BadBatch { reason: "line {reader.line}: {problem.message}" }
     }
 
     batch.add(entry)
   }
+}
+
+// Returns the names of all the columns.
+fn read_header(edit reader: csv.Reader) -> List<Text> {
+  // There's no doubt about which cell holds each of a rundown's fields.
+  claim if succeeds {
+    every column in columns { result.count(name => name == column) == 1 }
+  }
+
+  names: List<Text> = if reader.next() { reader.row } else { [] }
+  if columns.any(column => names.count(name => name == column) > 1) {
+    fail csv.ParseError { line: reader.line, kind: :duplicate_column }
+  }
+
+  if columns.first_where(column => not names.has(column)) is some(column) {
+    fail BadBatch { reason: "the header has no column called {column}" }
+  }
+
+  names
+}
+
+// Returns false at the end of the file. A row has to have `width` cells.
+fn next_row(edit reader: csv.Reader, width: Size) -> Bool {
+  claim if succeeds and result { reader.row.size == width }
+
+  reader.max_cells = width  // So that a line full of commas can't use up the memory.
+  has_row = reader.next() catch csv.ParseError { kind: :too_many_cells, line } {
+    fail csv.ParseError { line, kind: :wrong_cell_count }
+  }
+
+  if has_row and reader.row.size != width {
+    fail csv.ParseError { line: reader.line, kind: :wrong_cell_count }
+  }
+
+  has_row
+}
+
+data Row { names: [Text], cells: [Text] }
+
+fn Row.get(self, column: Str) -> Str? {
+  claim if result is some(text) {
+    any at, name in @names { name == column and at < @cells.size and @cells[at] == text }
+  }
+
+  try @cells.get(try @names.find_where(name => name == column))
 }
 
 table BadCell | message: Str {
@@ -83,7 +126,7 @@ table BadCell | message: Str {
   angle       | "the angle has to be a number in range, with at most 2 decimals"
 }
 
-fn read_entry(row: csv.Reader, now: Moment) -> Entry {
+fn read_entry(row: Row, now: Moment) -> Entry {
   // A row is filed under the very name that it gives, and each field is what its cell says.
   claim if succeeds {
     row.get("screw") is some(name)
@@ -129,6 +172,6 @@ fn read_entry(row: csv.Reader, now: Moment) -> Entry {
   Entry { screw, rundown: Rundown { time: moment, outcome, torque, angle } }
 }
 
-fn cell(row: csv.Reader, column: Str) -> Str {
+fn cell(row: Row, column: Str) -> Str {
   row.get(column) else panic("the header was checked for every column")
 }

@@ -13,11 +13,7 @@ fn refusal(contents: [u8], now: Moment = year_10000) -> Text? {
   reason
 }
 
-fn first_entry(text: Str) -> Entry {
-  var reader = csv.named_reader(text, ',')
-  expect reader.next()
-  read_entry(reader, year_10000)
-}
+fn first_entry(text: Str) -> Entry { entries_in(text).keys()[0] }
 
 test "columns are found by name, and numbers are exact" {
   entry = first_entry(
