@@ -25,6 +25,7 @@ const late = """
   """
 
 const new_store_notice = "journal: rundowns wasn't in store, so a new empty one was created there\n"
+const no_tally = "rundown: the journal is damaged: its tally is missing\n"
 
 fn with_no_store(scene: fn()) {
   files: [(Str, [u8])] = [("early/1.csv", early), ("late/2.csv", late), ("idle/readme", "")]
@@ -262,6 +263,20 @@ test "a damaged store is reported, and gives no verdicts" with scenarios {
 
     ran = run_command(each("rejected store", "ingest store early"))
     expect ran.exit_code == 2 and ran.stdout == "" and ran.stderr.contains("the journal is damaged")
+  })
+}
+
+test "a store that has lost its tally and a file of its log is left as it was" with scenarios {
+  with_tool(() => {
+    _ = output("ingest store early")
+    for name in ["tally", "rundowns.1"] { scenarios.remove_file("store/{name}") }
+    if each(false, true) { write_file("store/rundowns.0", "") }
+    found = read_file_bytes("store/rundowns.0")
+
+    ran = run_command(each("ingest store late", "history store A", "rejected store", export_all))
+    expect read_file("store/tally") is none and read_file("store/rundowns.1") is none
+    expect read_file_bytes("store/rundowns.0") == found
+    expect ran == CommandResult { exit_code: 2, stderr: no_tally }
   })
 }
 
