@@ -54,6 +54,15 @@ pub unique type Journal {
 // Opens the folder for writing, once no other run is using it, and recovers from any crash. The
 // folder is made if it's missing.
 pub fn open(folder: Path) -> Journal {
+  // Nothing is written until the store has been found to be whole, or not to be there at all.
+  claim before tally.save(_, _) { last load returned none }
+  claim before wal.open_blocking(_, _, _) { load returned _ }
+
+  // No crash may leave a log without a tally.
+  claim before wal.open_blocking(_, _, _) {
+    last tally.read returned some(_) or tally.save returned _
+  }
+
   claim if succeeds {
     last check_tally(_, checked, _) returned _ and identical(checked, result.held)
   }
@@ -88,8 +97,8 @@ pub fn read(folder: Path) -> Histories {
     last check_tally(_, checked, _) returned _ and identical(checked, result)
   }
 
-  // Only a tally can vouch that there are no rundowns.
-  claim if succeeds and result.size() == 0 { last tally.read returned some(_) }
+  // Only a tally can vouch that no rundowns are missing.
+  claim if succeeds { last tally.read returned some(_) }
 
   _lock = io.lock("{folder}/", shared: true)
   load(folder) else fail error.failed("there's no store in that folder", :missing, :store)

@@ -282,6 +282,43 @@ test "a copy without its tally gives no verdicts, however much of the log it has
   expect read("store") fails error.Error { cause: :damaged | :missing, .. }
 }
 
+fn is_damaged() -> Bool {
+  _ = read("store") catch error.Error(e) { return e.cause is :damaged }
+  false
+}
+
+type Harm = intact | removed | emptied | cut | zeroed
+
+fn harm(file: Path, how: Harm) {
+  match how {
+    :intact => {}
+    :removed => io.remove(file)
+    :emptied => io.save(file, "")
+    :cut => io.save(file, io.read(file).first_items(40))
+    :zeroed => io.save(file, List.filled(io.read(file).size, u8(0)))
+  }
+}
+
+test "whatever its files have been through, a store is either read or left alone" {
+  if each(false, true) { _ = fill_store(each(false, true)) } else { _ = open("store") }
+  whole = stored()
+
+  for name in ["rundowns.0", "rundowns.1", "tally"] { harm("store/{name}", each(Harm.all)) }
+  is_reset = each(false, true)  // As README.md says, to accept a log that has lost its end.
+  if is_reset { io.save("store/tally", "0\n") }
+
+  // No crash leaves a log without a tally, or writes in one of its files before it has both.
+  logs = store_files().filter(((name, _)) => name != "tally")
+  if not logs.is_empty() and not io.exists("store/tally") { return expect_damage() }
+  if logs is [(_, contents)] and not contents.is_empty() { return expect_damage() }
+
+  // Whatever a report takes for damage, so does `open`. Anything else opens, with nothing lost.
+  if is_damaged() { return expect_damage() }
+  is_gone = store_files().is_empty()
+  _ = open("store")
+  if not is_reset and not is_gone { expect stored() == whole }
+}
+
 test "a store from before there were tallies is read, and is given one" {
   {
     io.make_folders("store")
