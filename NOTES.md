@@ -1,9 +1,7 @@
 # Notes
 
 ## Open questions about the spec
-- **Are there still stores from before there were tallies?** We assume so, and read a log that has
-  rundowns but no record of a tally. So if such a store loses its end, and any tally that it has
-  gained, that may give no error. If there are none left, every store could be made to need a tally.
+None.
 
 ## Rules that must always hold
 1. A rejected screw stays rejected until it has been loosened, by a negative angle, and then
@@ -15,6 +13,7 @@
 6. Angles are kept exactly, in hundredths of a degree, and adding up a screw's never overflows.
 7. No rundown is added whose time is more than ten minutes ahead of the station's clock.
 8. What a report says of a store never depends on when it's asked.
+9. No command changes a damaged store, or takes a verdict from it.
 
 ## Other rules that a user would notice
 - Saving a batch and acknowledging it are two steps. A crash between them leaves that one batch held,
@@ -53,11 +52,12 @@
 - A command waits while an `ingest` is using the store, and `ingest` waits for its output to be read.
   So a script that asks about the store as it reads a long run's acknowledgments can hang.
 - Only `ingest` makes a store. Asking about one that's missing or damaged is an error, and so is
-  an `ingest` into a damaged one. That leaves the store as it was, unless it has lost both its tally
-  and a file of its log.
+  an `ingest` into a damaged one.
 - A store is damaged if it has fewer rundowns than at its last acknowledgment, or has lost its file
-  `tally`, which gives that number, or a file of its log. A folder with no tally and no records
-  isn't a store yet, so `ingest` starts one there.
+  `tally`, which gives that number, or a file of its log. Either file of a log, even an empty one,
+  is damage if there's no tally. `echo 0 > store/tally` doesn't make up for one lost file of a log.
+- A folder with no tally and no log isn't a store yet, so `ingest` starts one there. It does the same
+  with what a crash may leave of a new store: a tally of 0, alone or with one empty file of a log.
 - `ingest` says on standard error when it makes a store, even if the inbox is empty.
 - The store's files are made readable only by the user who first runs `ingest`, and then keep any
   owner, group and mode that they're given. `ingest` fails if its user isn't root or in that group.

@@ -37,8 +37,8 @@ recorded between the two. Rundowns may arrive in any order, and more than once.
   has its screw's current verdict, and says whether a rejection is `open` or `superseded`.
 - **The exit code** is 1 for a refused batch or an unknown screw, and 2 for any other failure.
 - **A damaged store,** such as an unfinished copy, gives no verdicts. It's noticed because its file
-  `tally` counts every rundown that was acknowledged. A store that began before there were tallies
-  has a gap, which NOTES.md gives. Copy a store between runs of `ingest`.
+  `tally` counts every rundown that was acknowledged, and a log without that file is damaged too.
+  No command changes a damaged store. Copy a store between runs of `ingest`.
   If you have no good copy, `echo 0 > store/tally` accepts a log that has lost its end. Its verdicts
   may then be wrong until you've ingested the lost batches again.
 
@@ -89,15 +89,17 @@ time it is, so no report depends on when it's asked for.
 
 ## What's checked at run time
 - Each command checks that the store has at least as many rundowns as its tally says, and the log
-  checks each record's checksum. A report only takes a store to be empty if it has a tally.
+  checks each record's checksum. It's proved that a report needs a tally, that `ingest` makes those
+  checks before it writes a tally or opens the log for writing, and that it never opens a log without
+  a tally.
 
 ## What's only tested
 Besides the jobs named above:
 - That the files hold the acknowledged batches, each whole, after a kill, a power loss or a disk
   fault, even during a checkpoint, and that none of those makes a store look damaged. NOTES.md says
   what happens to the batch that was under way.
-- That a log that's cut short or changed at any byte of its records is reported as damaged, and is
-  left as it was.
+- That a store is reported as damaged, and is left as it was, if its log is cut short or changed at
+  any byte of its records, or if it has lost some of its files.
 - That the store's files keep their owner, group and mode.
 - That commands which overlap take turns.
 - The reports from end to end, which are compared line by line with a plain model.

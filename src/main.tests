@@ -125,6 +125,15 @@ test "writing to a new store is pointed out, in case its name was mistyped" with
   })
 }
 
+test "a store that a crash left half made is finished, and pointed out as new" with scenarios {
+  with_no_store(() => {
+    write_file("store/tally", "0\n")
+    for number in 0..each(0..=2) { write_file("store/rundowns.{number}", "") }
+    expect run_command("ingest store idle") == CommandResult { stderr: new_store_notice }
+    expect output("rejected store") == ""
+  })
+}
+
 test "a loosening that arrives late clears the rejection before it" with scenarios {
   with_tool(() => {
     _ = output("ingest store early")
@@ -248,8 +257,7 @@ test "a mistyped store isn't taken for one with no rejections" with scenarios {
 test "a copy with only empty files isn't taken for a store with no rejections" with scenarios {
   with_tool(() => {
     for name in ["rundowns.0", "rundowns.1"] { write_file("copy/{name}", "") }
-    expect run_command("rejected copy")
-      == CommandResult { exit_code: 2, stderr: "rundown: there's no store in that folder\n" }
+    expect run_command("rejected copy") == CommandResult { exit_code: 2, stderr: no_tally }
   })
 }
 

@@ -10,9 +10,9 @@ import server/wal
 import ./tally
 
 const log_name = "rundowns"
+const log_files: List<Text> = ["{log_name}.0", "{log_name}.1"]
 
-// A batch, or one screw's part of a checkpoint. One with no entries marks a log that has a tally,
-// which tells a store that has lost its tally from one that was made before there were any.
+// A batch, or one screw's part of a checkpoint. One with no entries means nothing.
 data Record { entries: List<Entry> }
 
 Record is Bytes { is_saved = true }
@@ -64,28 +64,28 @@ pub fn open(folder: Path) -> Journal {
   }
 
   claim if succeeds {
-    last check_tally(_, checked, _) returned _ and identical(checked, result.held)
+    last check_tally(_, checked) returned _ and identical(checked, result.held)
   }
 
   io.make_folders(folder)
   lock = io.lock("{folder}/")
 
-  // Opening the log removes a broken last record, so any damage has to be found before that.
-  _ = load(folder)
+  // Opening the log removes a broken last record, so any damage has to be found before that. A new
+  // store's tally is saved even if it's there already, since a killed run may not have synced it.
+  if load(folder) is none { tally.save(folder, 0) }
 
-  var held = Histories.new(), is_marked = false
+  is_new = is_log_blank(folder)
+  var held = Histories.new()
   var log = wal.open_blocking(folder, log_name, record => {
-    claim last replay(_, _, saved) returned result and saved == record
+    claim last replay(_, saved) returned result and saved == record
 
-    replay(edit held, edit is_marked, record)
+    replay(edit held, record)
   })
 
-  tallied = check_tally(folder, held, is_marked) else 0
-  if not is_marked {
-    // No crash may leave a mark without a tally. One that's there already may not have been synced.
-    tally.save(folder, tallied)
-    log.append(bytes.encode(Record { entries: [] }))
-  }
+  tallied = check_tally(folder, held)
+
+  // The log only tells the user that it's new, as after a mistyped name, when it's first written.
+  if is_new { log.append(bytes.encode(Record { entries: [] })) }
 
   Journal { folder, tallied, log, held, lock }
 }
@@ -94,7 +94,7 @@ pub fn open(folder: Path) -> Journal {
 // can't see a batch that's then taken back.
 pub fn read(folder: Path) -> Histories {
   claim if succeeds {
-    last check_tally(_, checked, _) returned _ and identical(checked, result)
+    last check_tally(_, checked) returned _ and identical(checked, result)
   }
 
   // Only a tally can vouch that no rundowns are missing.
@@ -106,37 +106,47 @@ pub fn read(folder: Path) -> Histories {
 
 // Changes nothing. It returns none if no store has been made, and fails if the store is damaged.
 fn load(folder: Path) -> Histories? {
+  claim never uses files except [files.read]
   claim if succeeds and result is some(held) {
-    last check_tally(_, checked, _) returned _ and identical(checked, held)
+    last check_tally(_, checked) returned _ and identical(checked, held)
   }
 
-  var held = Histories.new(), is_marked = false
-  wal.read(folder, log_name, record => {
-    claim last replay(_, _, saved) returned result and saved == record
-
-    replay(edit held, edit is_marked, record)
-  }) catch error.Error { cause: :missing, .. } {
-    if (tally.read(folder) else 0) > 0 { fail tally.damaged("a file of its log is missing") }
+  // A store is made in this order: a tally of 0, the log's two empty files, and then their
+  // contents. Only what a crash could leave of that is taken for no store.
+  tallied = tally.read(folder) else {
+    if log_files.any(name => io.exists("{folder}/{name}")) { fail tally.missing() }
     return none
   }
 
-  tallied = check_tally(folder, held, is_marked)
-  if tallied is none and held.size() == 0 { return none }
+  var held = Histories.new()
+  wal.read(folder, log_name, record => {
+    claim last replay(_, saved) returned result and saved == record
+
+    replay(edit held, record)
+  }) catch error.Error { cause: :missing, .. } {
+    if tallied > 0 or not is_log_blank(folder) {
+      fail tally.damaged("a file of its log is missing")
+    }
+
+    return none
+  }
+
+  _ = check_tally(folder, held)
   held
 }
 
+// Returns whether each of the log's files is missing or empty.
+fn is_log_blank(folder: Path) -> Bool {
+  not log_files.any(name => io.stat("{folder}/{name}") is some(file) and file.size > 0)
+}
+
 // Returns the tally, and fails if the store has lost either that or some of its rundowns.
-fn check_tally(folder: Path, held: Histories, is_marked: Bool) -> Int? {
-  claim if succeeds { last tally.read returned result }
+fn check_tally(folder: Path, held: Histories) -> Int {
   claim if succeeds {
-    if result is some(count) { count <= held.size() } else { not is_marked }
+    last tally.read returned some(count) and result == count and count <= held.size()
   }
 
-  tallied = tally.read(folder) else {
-    if is_marked { fail tally.damaged("its tally is missing") }
-    return none
-  }
-
+  tallied = tally.read(folder) else fail tally.missing()
   size = held.size()
   if size < tallied {
     fail tally.damaged("it has {size} of its {tallied} rundowns")
@@ -145,7 +155,7 @@ fn check_tally(folder: Path, held: Histories, is_marked: Bool) -> Int? {
   tallied
 }
 
-fn replay(edit held: Histories, edit is_marked: Bool, saved: [u8]) -> Bool {
+fn replay(edit held: Histories, saved: [u8]) -> Bool {
   // A record of ours is accepted, and adds its rundowns and no others.
   claim every written: Record {
     if bytes.spells(saved, written) {
@@ -159,7 +169,6 @@ fn replay(edit held: Histories, edit is_marked: Bool, saved: [u8]) -> Bool {
   claim result == (bytes.try_decode<Record>(saved) is not none)
 
   record = bytes.try_decode<Record>(saved) else return false
-  if record.entries.is_empty() { is_marked = true }
   held.add_all(record.entries)
   true
 }
@@ -260,7 +269,6 @@ fn dump(held: Histories, put: fn([u8])) {
     every entry in record.entries { held.has(entry) }
   }
 
-  put_record(Record { entries: [] }, put)  // The mark, since an open journal has a tally.
   screws = held.screws()
   for at, screw in screws {
     invariant every entry: Entry {

@@ -153,7 +153,6 @@ test "a checkpoint keeps every kind of rundown" (earlier: List<Entry>, later: Li
   expect stored() == Set.of(first + later)
   expect tally.read("store") == stored().size
 
-  // The checkpoint has also kept the mark that says there's a tally.
   io.remove("store/tally")
   expect_damage()
 }
@@ -279,10 +278,11 @@ test "a copy without its tally gives no verdicts, however much of the log it has
   end = saved.find_last_where(byte => byte != 0) else panic("it has records")
   saved.truncate(each(0..=end))
   Fs.write_file(file, saved)
-  expect read("store") fails error.Error { cause: :damaged | :missing, .. }
+  expect_damage()
 }
 
 fn is_damaged() -> Bool {
+  if not io.exists("store") { return false }
   _ = read("store") catch error.Error(e) { return e.cause is :damaged }
   false
 }
@@ -319,29 +319,59 @@ test "whatever its files have been through, a store is either read or left alone
   if not is_reset and not is_gone { expect stored() == whole }
 }
 
-test "a store from before there were tallies is read, and is given one" {
+test "a log that never had a tally is damaged, whatever it holds" {
   {
     io.make_folders("store")
     var log = wal.open_blocking("store", log_name, _ => true)
-    log.append(bytes.encode(Record { entries: overlapping_batches()[0] }))
+    for entries in overlapping_batches().first_items(each(0, 1)) {
+      log.append(bytes.encode(Record { entries }))
+    }
   }
 
-  expect stored() == first_batches(1)
-  _ = keep([])
-  expect stored() == first_batches(1) and tally.read("store") == 2
-  io.remove("store/tally")
   expect_damage()
 }
 
-test "a kill and then a power loss can't leave a new store's mark without its tally" {
+test "a checkpoint from an earlier version, which begins with an empty record, still opens" {
+  {
+    var journal = open("store")
+    journal.log.set_checkpoint_size(1)
+    _ = journal.commit(batch_of(overlapping_batches()[0]))
+    journal.update_tally()
+    journal.log.checkpoint_if_due(put => {
+      put_record(Record { entries: [] }, put)
+      dump(journal.held, put)
+    })
+  }
+
+  expect not has_record(overlapping_batches()[0])
+  _ = keep(overlapping_batches()[1])
+  expect stored() == first_batches(2)
+}
+
+test "a kill and then a power loss can't leave a new store looking damaged" {
   changes = each(0..50)
   Disk.snapshot_at = changes
   _ = open("store")
   if changes == 49 { expect not Disk.has_snapshot() }  // So every write has been tried.
 
   with Fs, Disk, FileInfo, FileControl = Disk.at_snapshot() {
-    _ = open("store")
+    expect not is_damaged()
+
+    // Until the log has both of its files, the next run may also lose power at any write.
+    later_changes = if io.exists("store/rundowns.1") { 49 } else { each(0..50) }
+    Disk.power_loss_after = later_changes
+    is_made = {
+      _ = open("store")
+      true
+    } catch _ {
+      false
+    }
+
+    if later_changes == 49 { expect is_made }
+
     Disk.restart(each(0..10))
+    expect not is_damaged()
+    if not is_made { _ = open("store") }
     expect stored().is_empty()
   }
 }

@@ -21,3 +21,5 @@ pub fn save(folder: Path, count: Int) {
 pub fn damaged(reason: error.Sentence) -> error.Error {
   error.failed("the journal is damaged: {reason}", :damaged, :store)
 }
+
+pub fn missing() -> error.Error { damaged("its tally is missing") }
