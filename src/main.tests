@@ -109,6 +109,21 @@ test "only visible .csv files are batches" with scenarios {
   })
 }
 
+test "the last of many batches is kept like the first" with scenarios {
+  with_tool(() => {
+    var expected = ""
+    for number in 1..=101 {
+      name = "{number.zero_pad(3)}.csv"
+      result = if number == 101 { "reject" } else { "pass" }
+      write_file("in/{name}", "{header}s{number},2025-03-04T06:00:00Z,{result},8,40\n")
+      expected.add("acknowledged {name}: 1 new, 0 already held\n")
+    }
+
+    expect output("ingest store in") == expected
+    expect output("rejected store") == "s101\n"
+  })
+}
+
 test "a missing inbox is an error" with scenarios {
   with_tool(() => {
     expect run_command("ingest store nowhere")

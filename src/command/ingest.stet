@@ -13,6 +13,18 @@ import ./batch_file { BadBatch }
 // The inbox is only read. Moving a file away would lose any rows that were still being added to
 // it, whereas reading it again does no harm.
 pub fn run(store: Path, inbox: Path) -> Bool {
+  // Every batch in the inbox is acknowledged or refused, once, however many there are.
+  claim if succeeds {
+    last io.list_names(folder) returned listed
+      and folder == inbox
+      and acknowledge.calls.size + refuse.calls.size == listed.count(name => is_batch_name(name))
+      and every name in listed {
+        if is_batch_name(name) { was_answered(inbox, name) }
+      }
+  }
+
+  claim if succeeds { result == (refuse.calls.size == 0) }
+
   // An acknowledgment is only ever printed for the commit that has just succeeded.
   claim before acknowledge(_, receipt) { last Journal.commit returned receipt }
   claim never uses Stdout except [acknowledge]
@@ -43,10 +55,13 @@ pub fn run(store: Path, inbox: Path) -> Bool {
 
   names = io.list_names(inbox).filter(name => is_batch_name(name))
   var engine = journal.open(store), is_all_kept = true
-  for name in names {
+  for at, name in names {
+    invariant acknowledge.calls.size + refuse.calls.size == at
+    invariant every done in names[..at] { was_answered(inbox, done) }
+
     shown_name = printf.replace_control_chars(name)
-    batch = read_batch("{inbox}/{name}") catch bad {
-      io.print_error("rundown: {shown_name} was refused: {bad.reason}")
+    batch = read_batch(file_in(inbox, name)) catch bad {
+      refuse(shown_name, bad)
       is_all_kept = false
       continue
     }
@@ -60,6 +75,15 @@ pub fn run(store: Path, inbox: Path) -> Bool {
   engine.update_tally()  // Even with no batches, since a crash may have left the tally behind.
   is_all_kept
 }
+
+spec fn was_answered(inbox: Path, name: Str) -> Bool {
+  file = file_in(inbox, name)
+  shown_name = printf.replace_control_chars(name)
+  (read_batch(file) returned _ and acknowledge(shown_name) returned _)
+    or (read_batch(file) failed _ and refuse(shown_name) called)
+}
+
+fn file_in(inbox: Path, name: Str) -> Path { "{inbox}/{name}" }
 
 // The controller can write a batch under any other name, and rename it once it's complete.
 fn is_batch_name(name: Str) -> Bool {
@@ -99,3 +123,5 @@ fn read_batch(file: Path) -> Batch {
 fn acknowledge(name: Str, receipt: Receipt) {
   io.write_stdout("acknowledged {name}: {receipt.added} new, {receipt.repeated} already held\n")
 }
+
+fn refuse(name: Str, bad: BadBatch) { io.print_error("rundown: {name} was refused: {bad.reason}") }
