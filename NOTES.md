@@ -44,6 +44,8 @@ None.
   but naming one of the five twice refuses the batch.
 - `ingest` takes batches in order of name. It ignores names that begin with a dot or don't end in
   .csv, so the controller can write under such a name and then rename the file.
+- `ingest` prints a control character in a file's name, or a byte that isn't UTF-8, as U+FFFD. So a
+  script can't delete such a file by the name in its acknowledgment.
 - A batch doesn't say that it's complete. A file that's cut short, or still growing, is refused if it
   ends inside a line. Otherwise it's acknowledged without its later rows, which the next `ingest` adds
   if they've come. The controller has to rename a file into place to avoid that.

@@ -69,6 +69,7 @@ and half a second to load. `ingest` loads it twice, to look for damage before it
   succeeds only once the log has confirmed those, and what it recovered from any crash. `ingest`
   prints an acknowledgment only after a commit has succeeded, and the tally has been brought up to
   date. That the line names the right file and counts, and the exit code, are only tested.
+- An acknowledgment is one line, with no control characters, whatever the file is called.
 - A checkpoint's records hold exactly the rundowns in memory, and `ingest` asks for one, if it's due,
   after each commit.
 - Replaying a record adds exactly its rundowns, and one that can't be read is refused.

@@ -124,6 +124,19 @@ test "the last of many batches is kept like the first" with scenarios {
   })
 }
 
+test "a control character in a file's name is never printed" with scenarios {
+  with_tool(() => {
+    control = each("\t", "\n", "\r", "\u{1b}", "\u{7f}", "\u{85}", "\u{2028}")
+    write_file("in/a{control}b.csv", "{header}door-1,2025-03-04T06:00:00Z,reject,8.1,41.5\n")
+    write_file("in/c{control}d.csv", [0xff, '\n'])
+    expect run_command("ingest store in") == CommandResult {
+      exit_code: 1,
+      stdout: "acknowledged a\u{fffd}b.csv: 1 new, 0 already held\n",
+      stderr: "rundown: c\u{fffd}d.csv was refused: it isn't UTF-8\n",
+    }
+  })
+}
+
 test "a missing inbox is an error" with scenarios {
   with_tool(() => {
     expect run_command("ingest store nowhere")

@@ -29,6 +29,13 @@ pub fn run(store: Path, inbox: Path) -> Bool {
   claim before acknowledge(_, receipt) { last Journal.commit returned receipt }
   claim never uses Stdout except [acknowledge]
 
+  // Scripts delete the file that it names, so it's one line, with no control characters.
+  claim before acknowledge(name, _) {
+    every c in name.chars { not c.is_unsafe_to_print() }
+  }
+
+  claim before io.write_stdout(line) { is_one_line(line) }
+
   // Its file may then be deleted, so by then the loss of any commit has to count as damage.
   claim before acknowledge(_, _) {
     after Journal.commit returned _ { Journal.update_tally returned _ }
@@ -83,6 +90,10 @@ spec fn was_answered(inbox: Path, name: Str) -> Bool {
     or (read_batch(file) failed _ and refuse(shown_name) called)
 }
 
+spec fn is_one_line(line: [u8]) -> Bool {
+  line.ends_with("\n") and every byte in line[..line.size - 1] { byte >= ' ' and byte != 127 }
+}
+
 fn file_in(inbox: Path, name: Str) -> Path { "{inbox}/{name}" }
 
 // The controller can write a batch under any other name, and rename it once it's complete.
@@ -121,6 +132,9 @@ fn read_batch(file: Path) -> Batch {
 
 // This isn't buffered, so that a crash can leave at most one batch kept but unacknowledged.
 fn acknowledge(name: Str, receipt: Receipt) {
+  claim io.write_stdout.calls.size == 1
+  claim never uses Stdout except [io.write_stdout]
+
   io.write_stdout("acknowledged {name}: {receipt.added} new, {receipt.repeated} already held\n")
 }
 
