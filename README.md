@@ -61,7 +61,7 @@ and half a second to load. `ingest` loads it twice, to look for damage before it
 - No rundown is committed whose time is more than ten minutes ahead of the latest reading of the
   station's clock, and a row is only called `future` if it's further ahead than that.
 - Splitting the file into a header and rows of cells is only tested. So are which file names count
-  as batches, that a good file is accepted, and which screws' names are refused.
+  as batches, that a good file is accepted, and which screws' names and headers are refused.
 
 **Keeping it**
 - In memory, a history has each rundown once. A commit adds exactly its batch, or nothing if it fails.
@@ -92,9 +92,9 @@ time it is, so no report depends on when it's asked for.
 
 ## What's checked at run time
 - Each command checks that the store has at least as many rundowns as its tally says, and the log
-  checks each record's checksum. It's proved that a report needs a tally, that `ingest` makes those
-  checks before it writes a tally or opens the log for writing, and that it never opens a log without
-  a tally.
+  checks each record's checksum. It's proved that a report needs a tally, that `ingest` looks for
+  damage before it writes a tally or opens the log for writing, and that it never opens a log without
+  a tally. Telling a damaged store from a folder that has none yet is only tested.
 
 ## What's only tested
 Besides the jobs named above:

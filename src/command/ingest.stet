@@ -112,7 +112,8 @@ fn read_batch(file: Path) -> Batch {
     if succeeds { result.entries.has(entry) == batch_file.was_read(entry) }
   }
 
-  // None of them is from the future.
+  // Each row is compared with the clock as it is, and none that's kept is from the future.
+  claim before batch_file.read_entry(_, now) { last Clock.now returned now }
   claim if succeeds {
     last Clock.now returned now
       and every entry in result.entries { entry.rundown.time <= now + 10m }
