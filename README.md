@@ -54,8 +54,8 @@ and half a second to load. `ingest` loads it twice, to look for damage before it
   rundown for another screw.
 
 **Reading a batch**
-- Unless `ingest` stops with an error, it reads every batch that the inbox had when it started, however
-  many there are, and acknowledges or refuses each one.
+- Unless `ingest` stops with an error, it reads every batch that the inbox had when it started,
+  however many there are, and acknowledges or refuses each one.
 - If a file is accepted, its batch has the rundown of each row and no others. Each is under the very
   name in its row, with that row's time, result, torque and angle. `ingest` commits it as it was read.
 - No rundown is committed whose time is more than ten minutes ahead of the latest reading of the

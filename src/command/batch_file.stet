@@ -51,6 +51,13 @@ fn read_rows(edit batch: Batch, text: Str, now: Moment) {
       and read_entry never failed
   }
 
+  // A row's cells are the reader's, under the header's names.
+  claim before read_entry(row, _) {
+    last read_header returned names
+      and row.names == names
+      and any next_row(reader, _) returned true { row.cells == reader.row }
+  }
+
   // The batch gains each row's rundown, and no other.
   claim every entry: Entry {
     if succeeds {
