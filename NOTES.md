@@ -14,6 +14,11 @@ None.
 7. No rundown is added whose time is more than ten minutes ahead of the station's clock.
 8. What a report says of a store never depends on when it's asked.
 9. No command changes a damaged store, or takes a verdict from it.
+10. A unit is released only if every planned screw has passed within its limits, and none of its
+    screws is rejected or loose.
+11. A release that was printed survives any crash, and its unit shows as `recall` exactly while it
+    has a fault under its kept plan.
+12. Plans and releases never change what `history`, `rejected` or `export` says.
 
 ## Other rules that a user would notice
 - Saving a batch and acknowledging it are two steps. A crash between them leaves that one batch held,
@@ -51,17 +56,32 @@ None.
   if they've come. The controller has to rename a file into place to avoid that.
 - If the store can't be written, `ingest` stops. As after a crash, the batch that was under way
   may have been kept whole without being acknowledged.
-- A command waits while an `ingest` is using the store, and `ingest` waits for its output to be read.
-  So a script that asks about the store as it reads a long run's acknowledgments can hang.
+- A command waits while an `ingest` or a `release` is using the store, and those wait for their output
+  to be read. So a script that asks about the store as it reads a long run's lines can hang.
 - Only `ingest` makes a store. Asking about one that's missing or damaged is an error, and so is
-  an `ingest` into a damaged one.
-- A store is damaged if it has fewer rundowns than at its last acknowledgment, or has lost its file
-  `tally`, which gives that number, or a file of its log. Either file of a log, even an empty one,
+  a `release` there, or an `ingest` into a damaged one.
+- A store is damaged if it has fewer rundowns or releases than when it last printed `acknowledged` or
+  `released`, or has lost its file `tally`, which gives those numbers, or a file of its log. Every
+  release counts, even a unit's second under the same plan. Either file of a log, even an empty one,
   is damage if there's no tally. `echo 0 > store/tally` doesn't make up for one lost file of a log.
 - A folder with no tally and no log isn't a store yet, so `ingest` starts one there. It does the same
   with what a crash may leave of a new store: a tally of 0, alone or with one empty file of a log.
 - `ingest` says on standard error when it makes a store, even if the inbox is empty.
 - The store's files are made readable only by the user who first runs `ingest`, and then keep any
-  owner, group and mode that they're given. `ingest` fails if its user isn't root or in that group.
+  owner, group and mode that they're given. `ingest` and `release` fail to write if their user isn't
+  root or in that group.
 - In an export, a name that a spreadsheet would run as a formula gets a ' before it, or after a `;`
   inside it. So ingesting an export would file such a name's rundowns under another screw.
+- A plan's columns, positions and limits follow a batch's rules on columns, screws' names and torques.
+  So a limit may be negative, but not empty. A minimum may equal its maximum.
+- A pass outside its limits stays a fault until its screw has been loosened, by a negative angle, and
+  then tightened again. A later pass within the limits doesn't clear it. The torque of a rejection or
+  a loosening is never compared with the limits, and nor is that of a screw that isn't in the plan.
+- A screw called `VIN7/` is one of VIN7's, which no plan can name. One called `VIN7 /hinge` isn't:
+  `units` lists its unit with the space, and `release` refuses that name.
+- A unit with no rundowns is held, with every planned screw missing. One that's named twice in a run
+  is answered twice.
+- Nothing is kept of a unit's being held. So one that's held under a new plan still shows as
+  `released` if it has no fault under the plan that it was released with.
+- Saving a release and printing it are two steps. A crash between them, or a store that can't be
+  written, ends the run and may leave that one release kept without its line. Earlier ones stand.
