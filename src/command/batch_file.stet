@@ -1,12 +1,10 @@
 // Reads the CSV files that the line controller drops.
 import csv
 import time
-import unicode
 import journal/journal { Batch }
 import rules/histories { Entry, Screw }
 import rules/rundown { Angle, Outcome, Rundown, Torque }
-
-pub data BadBatch { reason: Text }
+import ./csv_file { Row, next_row, read_header }
 
 const columns: List<Text> = ["screw", "time", "result", "torque", "angle"]
 
@@ -29,14 +27,8 @@ pub fn read_into(edit batch: Batch, contents: [u8], now: Moment) {
     if was_read(entry) { entry.rundown.time <= now + 10m }
   }
 
-  // A line that was cut short can still look right, as an angle of 12 does in place of 125.
-  if not contents.ends_with("\n") {
-    fail BadBatch { reason: "it doesn't end with a line break, so it may be half written" }
-  }
-
-  text = contents.utf8() else fail BadBatch { reason: "it isn't UTF-8" }
-  read_rows(edit batch, text, now) catch csv.ParseError(e) {
-    fail BadBatch { reason: "line {e.line}: {e.kind.message()}" }
+  read_rows(edit batch, csv_file.text_of(contents), now) catch csv.ParseError(e) {
+    fail csv_file.bad_line(e.line, e.kind.message().text())
   }
 }
 
@@ -65,63 +57,17 @@ fn read_rows(edit batch: Batch, text: Str, now: Moment) {
     }
   }
 
-  // `csv.named_reader` would refuse any repeated name, even of a column that's ignored.
   var reader = csv.reader(text, ',')
-  names = read_header(edit reader)
+  names = read_header(edit reader, columns)
   while next_row(edit reader, names.size) {
     invariant read_entry.calls.size == csv.Reader.next.calls.size - 1
 
     entry = read_entry(Row { names, cells: reader.row }, now) catch problem {
-      fail BadBatch { reason: "line {reader.line}: {problem.message}" }
+      fail csv_file.bad_line(reader.line, problem.message)
     }
 
     batch.add(entry)
   }
-}
-
-// Returns the names of all the columns.
-fn read_header(edit reader: csv.Reader) -> List<Text> {
-  // There's no doubt about which cell holds each of a rundown's fields.
-  claim if succeeds {
-    every column in columns { result.count(name => name == column) == 1 }
-  }
-
-  names: List<Text> = if reader.next() { reader.row } else { [] }
-  if columns.any(column => names.count(name => name == column) > 1) {
-    fail csv.ParseError { line: reader.line, kind: :duplicate_column }
-  }
-
-  if columns.first_where(column => not names.has(column)) is some(column) {
-    fail BadBatch { reason: "the header has no column called {column}" }
-  }
-
-  names
-}
-
-// Returns false at the end of the file. A row has to have `width` cells.
-fn next_row(edit reader: csv.Reader, width: Size) -> Bool {
-  claim if succeeds and result { reader.row.size == width }
-
-  reader.max_cells = width  // So that a line full of commas can't use up the memory.
-  has_row = reader.next() catch csv.ParseError { kind: :too_many_cells, line } {
-    fail csv.ParseError { line, kind: :wrong_cell_count }
-  }
-
-  if has_row and reader.row.size != width {
-    fail csv.ParseError { line: reader.line, kind: :wrong_cell_count }
-  }
-
-  has_row
-}
-
-data Row { names: [Text], cells: [Text] }
-
-fn Row.get(self, column: Str) -> Str? {
-  claim if result is some(text) {
-    any at, name in @names { name == column and at < @cells.size and @cells[at] == text }
-  }
-
-  try @cells.get(try @names.find_where(name => name == column))
 }
 
 table BadCell | message: Str {
@@ -158,27 +104,20 @@ fn read_entry(row: Row, now: Moment) -> Entry {
     row.get("time") is some(stamp) and time.parse(stamp) is some(sent) and sent > now + 10m
   }
 
-  screw = Screw.of(Text(cell(row, "screw"))) else fail BadCell.screw
+  screw = Screw.of(Text(row.cell("screw"))) else fail BadCell.screw
+  if histories.is_deceptive(screw) { fail BadCell.screw }
 
-  // These would pass for another name. `Screw` can't rule them out, since a store may hold some.
-  if unicode.trim(screw).size != screw.size { fail BadCell.screw }
-  if screw.chars.any(c => unicode.is_default_ignorable(c)) { fail BadCell.screw }
-
-  moment = time.parse(cell(row, "time")) else fail BadCell.time
+  moment = time.parse(row.cell("time")) else fail BadCell.time
   if moment > now + max_lead { fail BadCell.future }
 
-  outcome = Outcome.from_name(cell(row, "result")) else fail BadCell.outcome
+  outcome = Outcome.from_name(row.cell("result")) else fail BadCell.outcome
 
   // A loosening has no final torque, so it may leave that cell empty.
-  torque = Torque.read(cell(row, "torque"))
-  if torque is none and not (outcome is :loosen and cell(row, "torque").is_empty()) {
+  torque = Torque.read(row.cell("torque"))
+  if torque is none and not (outcome is :loosen and row.cell("torque").is_empty()) {
     fail BadCell.torque
   }
 
-  angle = Angle.read(cell(row, "angle")) else fail BadCell.angle
+  angle = Angle.read(row.cell("angle")) else fail BadCell.angle
   Entry { screw, rundown: Rundown { time: moment, outcome, torque, angle } }
-}
-
-fn cell(row: Row, column: Str) -> Str {
-  row.get(column) else panic("the header was checked for every column")
 }

@@ -1,4 +1,5 @@
 import random
+import unicode
 
 const header = "screw,time,result,torque,angle\n"
 

@@ -5,7 +5,8 @@ import io
 import printf
 import journal/journal { Batch, Journal, Receipt }
 import rules/histories { Entry }
-import ./batch_file { BadBatch }
+import ./batch_file
+import ./csv_file { BadFile }
 
 // Returns whether every batch was acknowledged. A bad batch doesn't hold up the others, but a
 // journal that can't be written ends the run.
@@ -119,7 +120,7 @@ fn read_batch(file: Path) -> Batch {
       and every entry in result.entries { entry.rundown.time <= now + 10m }
   }
 
-  contents = io.read(file) catch e { fail BadBatch { reason: "{e}" } }
+  contents = io.read(file) catch e { fail BadFile { reason: "{e}" } }
   var batch = Batch.new()
 
   // The clock is read after the file, and for each one, since a run may wait or take a long time.
@@ -139,4 +140,4 @@ fn acknowledge(name: Str, receipt: Receipt) {
   io.write_stdout("acknowledged {name}: {receipt.added} new, {receipt.repeated} already held\n")
 }
 
-fn refuse(name: Str, bad: BadBatch) { io.print_error("rundown: {name} was refused: {bad.reason}") }
+fn refuse(name: Str, bad: BadFile) { io.print_error("rundown: {name} was refused: {bad.reason}") }

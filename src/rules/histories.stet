@@ -1,6 +1,7 @@
 // Every screw's rundowns, each held once.
 pub module
 
+import unicode
 import ./rundown { Rundown }
 import ./verdict { Verdict }
 
@@ -9,6 +10,12 @@ pub type Screw = Text where is_screw_name(it), "isn't a screw's name"
 
 pub fn is_screw_name(name: Str) -> Bool {
   not name.is_empty() and name.trim() == name and not name.chars.any(c => c.is_unsafe_to_print())
+}
+
+// Such a name would pass for another, so it's refused wherever one is read. `Screw` can't rule it
+// out, since a store may hold some.
+pub fn is_deceptive(name: Str) -> Bool {
+  unicode.trim(name).size != name.size or name.chars.any(c => unicode.is_default_ignorable(c))
 }
 
 pub data Entry { screw: Screw, rundown: Rundown }

@@ -1,0 +1,65 @@
+// The rules on lines and columns, for any CSV file that a command is given.
+import csv
+
+pub data BadFile { reason: Text }
+
+pub fn bad_line(line: Int, problem: Str) -> BadFile { BadFile { reason: "line {line}: {problem}" } }
+
+pub fn text_of(contents: [u8]) -> Str {
+  // A line that was cut short can still look right, as an angle of 12 does in place of 125.
+  if not contents.ends_with("\n") {
+    fail BadFile { reason: "it doesn't end with a line break, so it may be half written" }
+  }
+
+  contents.utf8() else fail BadFile { reason: "it isn't UTF-8" }
+}
+
+// Returns the names of all the columns, which have to include `columns`. `csv.named_reader` would
+// refuse any repeated name, even of a column that's ignored.
+pub fn read_header(edit reader: csv.Reader, columns: [Text]) -> List<Text> {
+  // There's no doubt about which cell holds each of the fields that are used.
+  claim if succeeds {
+    every column in columns { result.count(name => name == column) == 1 }
+  }
+
+  names: List<Text> = if reader.next() { reader.row } else { [] }
+  if columns.any(column => names.count(name => name == column) > 1) {
+    fail csv.ParseError { line: reader.line, kind: :duplicate_column }
+  }
+
+  if columns.first_where(column => not names.has(column)) is some(column) {
+    fail BadFile { reason: "the header has no column called {column}" }
+  }
+
+  names
+}
+
+// Returns false at the end of the file. A row has to have `width` cells.
+pub fn next_row(edit reader: csv.Reader, width: Size) -> Bool {
+  claim if succeeds and result { reader.row.size == width }
+
+  reader.max_cells = width  // So that a line full of commas can't use up the memory.
+  has_row = reader.next() catch csv.ParseError { kind: :too_many_cells, line } {
+    fail csv.ParseError { line, kind: :wrong_cell_count }
+  }
+
+  if has_row and reader.row.size != width {
+    fail csv.ParseError { line: reader.line, kind: :wrong_cell_count }
+  }
+
+  has_row
+}
+
+pub data Row { names: [Text], cells: [Text] }
+
+pub fn Row.get(self, column: Str) -> Str? {
+  claim if result is some(text) {
+    any at, name in @names { name == column and at < @cells.size and @cells[at] == text }
+  }
+
+  try @cells.get(try @names.find_where(name => name == column))
+}
+
+pub fn Row.cell(self, column: Str) -> Str {
+  @get(column) else panic("the header was checked for every column")
+}
