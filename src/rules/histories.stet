@@ -22,6 +22,7 @@ pub data Entry { screw: Screw, rundown: Rundown }
 
 pub type Histories { by_screw: Map<Screw, Set<Rundown>>, total: Size }
   claim @total == @by_screw.values().sum(rundowns => rundowns.size)
+  claim every _, rundowns in @by_screw { not rundowns.is_empty() }
 
 pub fn Histories.new() -> Histories {
   claim every entry: Entry { not result.has(entry) }
@@ -91,6 +92,7 @@ pub fn Histories.screws(self) -> List<Screw> {
   }
 
   claim every screw: Screw { result.count(each => each == screw) <= 1 }
+  claim every screw: Screw { result.has(screw) == not @rundowns(screw).is_empty() }
 
   @by_screw.keys()
 }

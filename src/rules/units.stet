@@ -1,0 +1,163 @@
+// Sorts screws into units, and finds a unit's faults under a plan.
+pub module
+
+import ./fault { Fault, Limits }
+import ./histories { Histories, Screw, is_screw_name }
+
+pub type Unit = Text where is_screw_name(it) and not it.has('/'), "isn't a unit's name"
+
+// The limits for each position. A position's name follows the rules for a screw's.
+pub type Plan = Map<Screw, Limits> where not it.is_empty()
+
+// Which screws each unit has. A unit's name here is whatever its screws' names begin with, so it
+// may be one that can't be a `Unit`.
+pub type Index { by_unit: Map<Text, List<Screw>> }
+
+// It takes a pass over all the screws, so a command makes just one.
+pub fn Index.new(held: Histories) -> Index {
+  claim result.is_for(held)
+
+  var by_unit = Map<Text, List<Screw>>()
+  screws = held.screws()
+  for at, screw in screws {
+    invariant every done in screws[..at] { is_filed(done, by_unit) }
+    invariant has_no_strays(by_unit, held)
+
+    if unit_of(screw) is some(unit) { by_unit.get_or_insert(unit, []).push(screw) }
+  }
+
+  Index { by_unit }
+}
+
+pub spec fn Index.is_for(self, held: Histories) -> Bool {
+  has_no_strays(@by_unit, held) and every screw: Screw {
+    if not held.rundowns(screw).is_empty() { is_filed(screw, @by_unit) }
+  }
+}
+
+spec fn is_filed(screw: Screw, by_unit: Map<Text, List<Screw>>) -> Bool {
+  if unit_of(screw) is some(unit) { by_unit.get(unit) is some(screws) and screws.has(screw) }
+}
+
+spec fn has_no_strays(by_unit: Map<Text, List<Screw>>, held: Histories) -> Bool {
+  every unit, screws in by_unit {
+    screws.size > 0 and every screw in screws {
+      unit_of(screw) == unit and not held.rundowns(screw).is_empty()
+    }
+  }
+}
+
+pub fn unit_of(screw: Screw) -> Str? {
+  claim every unit: Unit { (result == unit) == screw.starts_with("{unit}/") }
+
+  (unit, position) = screw.cut('/')
+  if position is none or unit.is_empty() { none } else { unit }
+}
+
+pub data Finding { screw: Screw, fault: Fault }
+
+// Returns the unit's faults, by the names of its screws.
+pub fn Index.faults(self, held: Histories, unit: Unit, plan: Plan) -> List<Finding> {
+  proved require @is_for(held)
+  claim lists_faults(result, held, unit, plan)
+  claim if result.is_empty() { is_fit_to_ship(held, unit, plan) }
+
+  screws = @screws_to_check(held, unit, plan)
+  var found = List<Finding>()
+  for at, screw in screws {
+    invariant every i in 1..found.size { found[i - 1].screw < found[i].screw }
+    invariant every finding: Finding {
+      found.has(finding)
+        == (screws[..at].has(finding.screw)
+          and fault_of(held, finding.screw, plan) == finding.fault)
+    }
+
+    if fault_of(held, screw, plan) is some(fault) { found.push(Finding { screw, fault }) }
+  }
+
+  prove if found.is_empty() { is_fit_to_ship(held, unit, plan) } by {
+    no_faults_is_fit(held, unit, plan, screws)
+  }
+
+  found
+}
+
+// Returns the unit's screws that are planned or have rundowns, by name.
+fn Index.screws_to_check(self, held: Histories, unit: Unit, plan: Plan) -> List<Screw> {
+  proved require @is_for(held)
+  claim every i in 1..result.size { result[i - 1] < result[i] }
+  claim every screw in result { unit_of(screw) == unit }
+  claim every position, _ in plan {
+    any screw in result { screw == "{unit}/{position}" }
+  }
+
+  claim every screw: Screw {
+    if unit_of(screw) == unit and not held.rundowns(screw).is_empty() { result.has(screw) }
+  }
+
+  var screws = Set<Screw>()
+  for position, _ in plan { screws.add(screw_at(unit, position)) }
+  if @by_unit.get(unit) is some(reported) { screws.extend(reported) }
+  screws.keys().sorted()
+}
+
+// Each of the unit's screws that has a fault is listed once, in order, and no other screw is.
+pub spec fn lists_faults(found: [Finding], held: Histories, unit: Unit, plan: Plan) -> Bool {
+  every i in 1..found.size { found[i - 1].screw < found[i].screw } and every finding: Finding {
+    found.has(finding)
+      == (unit_of(finding.screw) == unit and fault_of(held, finding.screw, plan) == finding.fault)
+  }
+}
+
+// What has to hold of a unit that leaves. It's worded without the rules for faults or for units.
+pub spec fn is_fit_to_ship(held: Histories, unit: Unit, plan: Plan) -> Bool {
+  every position, limits in plan {
+    any screw: Screw {
+      screw == "{unit}/{position}" and fault.ends_within(held.rundowns(screw), limits)
+    }
+  }
+    and every screw: Screw {
+      if screw.starts_with("{unit}/") and not held.rundowns(screw).is_empty() {
+        held.verdict(screw) is :passed
+      }
+    }
+}
+
+fn fault_of(held: Histories, screw: Screw, plan: Plan) -> Fault? {
+  position = try screw.cut('/').1
+  fault.find(held.rundowns(screw), plan.get(position))
+}
+
+fn screw_at(unit: Unit, position: Screw) -> Screw {
+  claim result == "{unit}/{position}"
+  claim unit_of(result) == unit and result.cut('/').1 == position
+
+  Screw.of("{unit}/{position}") else panic("two names and a slash make a name")
+}
+
+proof fn no_faults_is_fit(held: Histories, unit: Unit, plan: Plan, screws: [Screw]) {
+  require every screw in screws { fault_of(held, screw, plan) is none }
+  require every position, _ in plan {
+    any screw in screws { screw == "{unit}/{position}" }
+  }
+
+  require every screw: Screw {
+    if unit_of(screw) == unit and not held.rundowns(screw).is_empty() { screws.has(screw) }
+  }
+
+  claim is_fit_to_ship(held, unit, plan)
+
+  prove every position, limits in plan {
+    every screw in screws {
+      if screw == "{unit}/{position}" {
+        screw.cut('/').1 == position and fault.ends_within(held.rundowns(screw), limits)
+      }
+    }
+  }
+
+  prove every screw in screws {
+    if unit_of(screw) == unit and not held.rundowns(screw).is_empty() {
+      held.verdict(screw) is :passed
+    }
+  }
+}

@@ -1,0 +1,48 @@
+import ./histories { Entry }
+import ./rundown { Outcome, Rundown }
+
+fn held_of(sent: [(Screw, Outcome)]) -> Histories {
+  var held = Histories.new()
+  for (screw, outcome) in sent {
+    held.add(Entry {
+      screw,
+      rundown: Rundown { time: Moment.epoch(), outcome, torque: 12, angle: -1 },
+    })
+  }
+
+  held
+}
+
+fn plan_for(positions: [Screw]) -> Plan {
+  var limits = Map<Screw, Limits>()
+  for position in positions { limits[position] = Limits { min: 11, max: 13 } }
+  Plan.of(limits) else panic("it has a position")
+}
+
+fn faults(sent: [(Screw, Outcome)], unit: Unit, positions: [Screw]) -> List<Text> {
+  held = held_of(sent)
+  Index.new(held).faults(held, unit, plan_for(positions)).map(each => "{each.screw} {each.fault}")
+}
+
+test "a unit is the name before the first slash" {
+  expect unit_of(each("V/door/1", "V/", "V//")) == "V"
+  expect unit_of("V /door") == "V "
+  expect unit_of(each("V", "/", "/V/door")) is none
+}
+
+test "planned screws and others are listed together, by name" {
+  sent: List<(Screw, Outcome)> = [("V/d", :loosen), ("V/c", :pass), ("V/", :reject), ("V/e", :pass)]
+  expect faults(sent, "V", ["é", "c", "d", "B/1"])
+    == ["V/ rejected", "V/B/1 missing", "V/d loose", "V/é missing"]
+}
+
+test "a screw of a unit with a similar name counts for nothing" {
+  other: Screw = each("V", "V1/a", "v/a", "V /a", "/V/a", "W/V/a")
+  expect faults([(other, :pass)], "V", ["a"]) == ["V/a missing"]
+  expect faults([(other, :reject), ("V/a", :pass)], "V", ["a"]).is_empty()
+}
+
+test "any position of any unit names one of its screws" (unit: Unit, position: Screw) {
+  expect faults([], unit, [position]) == ["{unit}/{position} missing"]
+  expect faults([(screw_at(unit, position), :pass)], unit, [position]).is_empty()
+}
