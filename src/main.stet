@@ -11,7 +11,12 @@ import rules/histories { Screw, Shift }
 import server/wal
 
 // A new way to write the log would go round the claims on these functions.
-claim never uses wal.BlockingLog.append except [journal.open, journal.Journal.commit]
+claim never uses wal.BlockingLog.append except [
+  journal.open,
+  journal.Journal.commit,
+  journal.Journal.release,
+]
+
 claim never uses wal.BlockingLog.checkpoint_if_due except [journal.Journal.checkpoint_if_due]
 
 // Nothing is added whose time is more than ten minutes ahead of the station's clock.
@@ -41,14 +46,14 @@ fn run(command: Command) -> u8 {
   match command {
     :ingest(store, inbox) => if not ingest.run(store.path(), inbox.path()) { return 1 }
     :history(store, screw) => {
-      text = reports.history(journal.read(store.path()), screw)
+      text = reports.history(journal.read(store.path()).histories, screw)
         else return report(1, "there are no rundowns for {screw}")
       io.write_stdout(text)
     }
-    :rejected(store) => io.write_stdout(reports.rejected(journal.read(store.path())))
+    :rejected(store) => io.write_stdout(reports.rejected(journal.read(store.path()).histories))
     :export(store, options) => {
       shift = Shift { start: options.from.moment(), end: options.to.moment() }
-      io.write_stdout(reports.export(journal.read(store.path()), shift))
+      io.write_stdout(reports.export(journal.read(store.path()).histories, shift))
     }
   }
 

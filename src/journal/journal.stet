@@ -1,21 +1,30 @@
-// Keeps the histories in a folder, as a write-ahead log. A batch is one record of the log, so a
-// crash leaves all of it or none.
+// Keeps the histories and the releases in a folder, as a write-ahead log. A batch or a release is
+// one record of the log, so a crash leaves all of it or none.
 pub module
 
 import bytes { Bytes }
 import error
 import io
 import rules/histories { Entry, Histories, Screw }
+import rules/releases { Release, Releases }
+import rules/units { Plan, Unit }
 import server/wal
 import ./tally
 
 const log_name = "rundowns"
 const log_files: List<Text> = ["{log_name}.0", "{log_name}.1"]
 
-// A batch, or one screw's part of a checkpoint. One with no entries means nothing.
-data Record { entries: List<Entry> }
+// A batch, one screw's part of a checkpoint, or a release. An empty one means nothing.
+data Record { entries: List<Entry>, release: Release? = none }
 
 Record is Bytes { is_saved = true }
+
+// All that a store holds.
+pub data Contents { histories: Histories, releases: Releases }
+
+fn Contents.new() -> Contents {
+  Contents { histories: Histories.new(), releases: Releases.new() }
+}
 
 // Rundowns that have been read but not kept. It ends in `Journal.commit` or in `abandon`.
 pub unique type Batch { pub readonly entries: Set<Entry>, pub readonly size: Size } must finish
@@ -47,7 +56,7 @@ pub unique type Journal {
   folder: Path,
   tallied: Int,
   log: wal.BlockingLog,
-  held: Histories,
+  pub readonly held: Contents,
   lock: io.Lock,
 }
 
@@ -75,7 +84,7 @@ pub fn open(folder: Path) -> Journal {
   if load(folder) is none { tally.save(folder, 0) }
 
   is_new = is_log_blank(folder)
-  var held = Histories.new()
+  var held = Contents.new()
   var log = wal.open_blocking(folder, log_name, record => {
     claim last replay(_, saved) returned result and saved == record
 
@@ -92,7 +101,7 @@ pub fn open(folder: Path) -> Journal {
 
 // Returns what the folder holds, without changing it. It waits for a writer to finish, so that it
 // can't see a batch that's then taken back.
-pub fn read(folder: Path) -> Histories {
+pub fn read(folder: Path) -> Contents {
   claim if succeeds {
     last check_tally(_, checked) returned _ and identical(checked, result)
   }
@@ -105,7 +114,7 @@ pub fn read(folder: Path) -> Histories {
 }
 
 // Changes nothing. It returns none if no store has been made, and fails if the store is damaged.
-fn load(folder: Path) -> Histories? {
+fn load(folder: Path) -> Contents? {
   claim never uses files except [files.read]
   claim if succeeds and result is some(held) {
     last check_tally(_, checked) returned _ and identical(checked, held)
@@ -118,7 +127,7 @@ fn load(folder: Path) -> Histories? {
     return none
   }
 
-  var held = Histories.new()
+  var held = Contents.new()
   wal.read(folder, log_name, record => {
     claim last replay(_, saved) returned result and saved == record
 
@@ -141,13 +150,13 @@ fn is_log_blank(folder: Path) -> Bool {
 }
 
 // Returns the tally, and fails if the store has lost either that or some of its rundowns.
-fn check_tally(folder: Path, held: Histories) -> Int {
+fn check_tally(folder: Path, held: Contents) -> Int {
   claim if succeeds {
-    last tally.read returned some(count) and result == count and count <= held.size()
+    last tally.read returned some(count) and result == count and count <= held.histories.size()
   }
 
   tallied = tally.read(folder) else fail tally.missing()
-  size = held.size()
+  size = held.histories.size()
   if size < tallied {
     fail tally.damaged("it has {size} of its {tallied} rundowns")
   }
@@ -155,12 +164,23 @@ fn check_tally(folder: Path, held: Histories) -> Int {
   tallied
 }
 
-fn replay(edit held: Histories, saved: [u8]) -> Bool {
+fn replay(edit held: Contents, saved: [u8]) -> Bool {
   // A record of ours is accepted, and adds its rundowns and no others.
   claim every written: Record {
     if bytes.spells(saved, written) {
       result and every entry: Entry {
-        held.has(entry) == ((old held).has(entry) or written.entries.has(entry))
+        held.histories.has(entry) == ((old held.histories).has(entry) or written.entries.has(entry))
+      }
+    }
+  }
+
+  // It changes no release but its own, which it keeps.
+  claim every written: Record {
+    if bytes.spells(saved, written) {
+      if written.release is some(release) {
+        has_gained(held.releases, old held.releases, release)
+      } else {
+        identical(held.releases, old held.releases)
       }
     }
   }
@@ -169,30 +189,40 @@ fn replay(edit held: Histories, saved: [u8]) -> Bool {
   claim result == (bytes.try_decode<Record>(saved) is not none)
 
   record = bytes.try_decode<Record>(saved) else return false
-  held.add_all(record.entries)
+  held.histories.add_all(record.entries)
+  if record.release is some(release) { held.releases.put(release) }
   true
+}
+
+spec fn has_gained(now: Releases, earlier: Releases, release: Release) -> Bool {
+  now.by_unit.get(release.unit) == release and every other: Unit {
+    other == release.unit or identical(now.by_unit.get(other), earlier.by_unit.get(other))
+  }
 }
 
 // Returns once all of the batch would survive a power loss.
 pub fn Journal.commit(edit self, take batch: Batch) -> Receipt {
   // A commit adds the batch's rundowns and nothing else. If it fails, it adds nothing.
   claim every entry: Entry {
-    @held.has(entry) == ((old @held).has(entry) or (succeeds and (old batch.entries).has(entry)))
+    @held.histories.has(entry)
+      == ((old @held.histories).has(entry) or (succeeds and (old batch.entries).has(entry)))
   }
+
+  claim identical(@held.releases, old @held.releases)
 
   // What's appended reads back as exactly those of the batch's rundowns that weren't held.
   claim before wal.BlockingLog.append(_, saved) {
     any written: Record {
-      bytes.spells(saved, written) and every entry: Entry {
+      bytes.spells(saved, written) and written.release is none and every entry: Entry {
         written.entries.has(entry)
-          == ((old batch.entries).has(entry) and not (old @held).has(entry))
+          == ((old batch.entries).has(entry) and not (old @held.histories).has(entry))
       }
     }
   }
 
   // Nothing new is acknowledged until the log has confirmed it, and a batch is never split.
   claim every entry in old batch.entries {
-    if succeeds and not (old @held).has(entry) { wal.BlockingLog.append returned _ }
+    if succeeds and not (old @held.histories).has(entry) { wal.BlockingLog.append returned _ }
   }
 
   claim wal.BlockingLog.append.calls.size <= 1
@@ -207,7 +237,7 @@ pub fn Journal.commit(edit self, take batch: Batch) -> Receipt {
 
   // The receipt counts each new rundown once, and every other row as a repeat.
   claim if succeeds {
-    result.added == (old batch.entries).keys().count(entry => not (old @held).has(entry))
+    result.added == (old batch.entries).keys().count(entry => not (old @held.histories).has(entry))
       and result.added + result.repeated == old batch.size
   }
 
@@ -216,22 +246,51 @@ pub fn Journal.commit(edit self, take batch: Batch) -> Receipt {
   // After a crash, even the repeats may not be safe on disk until the log has been repaired.
   repair(edit @log)
 
-  record = Record { entries: entries.keys().filter(entry => not @held.has(entry)) }
+  record = Record { entries: entries.keys().filter(entry => not @held.histories.has(entry)) }
   if not record.entries.is_empty() { @log.append(bytes.encode(record)) }
-  @held.add_all(record.entries)
+  @held.histories.add_all(record.entries)
   Receipt { added: record.entries.size, repeated: size - record.entries.size }
+}
+
+// Returns once the release would survive a power loss. It replaces any earlier one of that unit.
+pub fn Journal.release(edit self, unit: Unit, plan: Plan) {
+  spec next = Release { unit, plan, times: (old @held.releases).times(unit) + 1 }
+
+  // It keeps this release and changes no other. If it fails, it changes none.
+  claim if succeeds {
+    has_gained(@held.releases, old @held.releases, next)
+  } else {
+    identical(@held.releases, old @held.releases)
+  }
+
+  claim if succeeds { @held.releases.size() == (old @held.releases).size() + 1 }
+  claim identical(@held.histories, old @held.histories)
+
+  // The log has confirmed the rundowns that it rests on, and one record with just this release.
+  claim before wal.BlockingLog.append(_, saved) {
+    last wal.BlockingLog.repair returned true
+      and bytes.spells(saved, Record { entries: [], release: next })
+  }
+
+  claim wal.BlockingLog.append.calls.size <= 1
+  claim if succeeds { wal.BlockingLog.append returned _ }
+
+  repair(edit @log)
+  release = Release { unit, plan, times: @held.releases.times(unit) + 1 }
+  @log.append(bytes.encode(Record { entries: [], release }))
+  @held.releases.put(release)
 }
 
 // From now on, a log that lacks any of the rundowns held so far counts as damaged. It takes two
 // syncs, unless nothing is new.
 pub fn Journal.update_tally(edit self) {
   claim before tally.save(_, count) {
-    count == (old @held).size() and last wal.BlockingLog.repair returned true
+    count == (old @held.histories).size() and last wal.BlockingLog.repair returned true
   }
 
-  claim if succeeds and (old @held).size() != old @tallied { tally.save returned _ }
+  claim if succeeds and (old @held.histories).size() != old @tallied { tally.save returned _ }
 
-  size = @held.size()
+  size = @held.histories.size()
   if size == @tallied { return }
   repair(edit @log)
   tally.save(@folder, size)
@@ -244,17 +303,19 @@ fn repair(edit log: wal.BlockingLog) {
   }
 }
 
-// Rewrites the log as every screw's history, if it has grown enough. If that fails, the old log
-// stays in use.
+// Rewrites the log as every screw's history and every unit's latest release, if it has grown
+// enough. If that fails, the old log stays in use.
 pub fn Journal.checkpoint_if_due(edit self) {
   claim wal.BlockingLog.checkpoint_if_due called
   claim identical(@held, old @held)
-  claim before dump(dumped, _) { identical(dumped, old @held) }
+  claim before dump(dumped, _) { identical(dumped, old @held.histories) }
+  claim before dump_releases(dumped, _) { identical(dumped, old @held.releases) }
 
   @log.checkpoint_if_due(put => {
-    claim dump returned _
+    claim dump returned _ and dump_releases returned _
 
-    dump(@held, put)
+    dump(@held.histories, put)
+    dump_releases(@held.releases, put)
   })
 }
 
@@ -266,7 +327,7 @@ fn dump(held: Histories, put: fn([u8])) {
 
   // And it makes none up.
   claim before put_record(record, _) {
-    every entry in record.entries { held.has(entry) }
+    record.release is none and every entry in record.entries { held.has(entry) }
   }
 
   screws = held.screws()
@@ -289,6 +350,21 @@ fn record_of(held: Histories, screw: Screw) -> Record {
   }
 
   Record { entries: held.rundowns(screw).map(rundown => Entry { screw, rundown }) }
+}
+
+fn dump_releases(kept: Releases, put: fn([u8])) {
+  // A checkpoint has each unit's latest release, and no other.
+  claim every _, release in kept.by_unit {
+    any put_record(record, _) returned _ { record.release == release }
+  }
+
+  claim before put_record(record, _) {
+    record.entries.is_empty()
+      and record.release is some(release)
+      and kept.by_unit.get(release.unit) == release
+  }
+
+  for _, release in kept.by_unit { put_record(Record { entries: [], release }, put) }
 }
 
 fn put_record(record: Record, put: fn([u8])) {

@@ -1,6 +1,7 @@
 import file_details
 import sim
 import system { FakeDisk, FakeLog }
+import rules/fault { Limits }
 import rules/rundown { Angle, Outcome, Rundown, Torque }
 
 with Fs, Disk, FileInfo, FileControl = FakeDisk.new()
@@ -17,7 +18,7 @@ fn batch_of(entries: [Entry]) -> Batch {
 }
 
 fn stored() -> Set<Entry> {
-  held = read("store")
+  held = read("store").histories
   Set.of(held.screws().flat_map(screw => {
     held.rundowns(screw).map(rundown => Entry { screw, rundown })
   }))
@@ -339,7 +340,7 @@ test "a checkpoint from an earlier version, which begins with an empty record, s
     journal.update_tally()
     journal.log.checkpoint_if_due(put => {
       put_record(Record { entries: [] }, put)
-      dump(journal.held, put)
+      dump(journal.held.histories, put)
     })
   }
 
@@ -410,4 +411,85 @@ test "a store starts private, and then keeps the owner and the readers that it's
 
   commit_with_checkpoints()
   expect access() == List.filled(3, (mode, user, group))
+}
+
+fn plan_up_to(highest: Torque) -> Plan {
+  Plan.of(Map<Screw, Limits>.of_pairs([("door", Limits { min: 0, max: highest })]))
+    else panic("it has a position")
+}
+
+// Returns each released unit, with the maximum of its plan.
+fn released() -> List<Text> {
+  read("store").releases.by_unit.map((unit, release) => "{unit} {release.plan["door"].max}")
+}
+
+test "any release reads back as it was made" (unit: Unit, plan: Plan) {
+  {
+    var journal = open("store")
+    journal.release(unit, plan)
+  }
+
+  expect read("store").releases.by_unit.values() == [Release { unit, plan, times: 1 }]
+  expect stored().is_empty()
+}
+
+// Unit V is released twice, and the last record of all is its second release.
+fn three_releases() -> List<(Unit, Torque)> { [("V", 1), ("W", 2), ("V", 3)] }
+
+// Commits a batch, makes the releases in turn with checkpoints between them, and logs each one.
+fn release_with_checkpoints() {
+  var journal = open("store")
+  journal.log.set_checkpoint_size(1)
+  _ = journal.commit(batch_of(overlapping_batches()[0]))
+  for number, (unit, highest) in three_releases() {
+    journal.release(unit, plan_up_to(highest))
+    journal.update_tally()
+    Log.line("acknowledged {number}")
+    journal.checkpoint_if_due()
+  }
+}
+
+const released_after: List<List<Text>> = [
+  [],
+  ["V 1.000"],
+  ["V 1.000", "W 2.000"],
+  ["V 3.000", "W 2.000"],
+]
+
+test "a checkpoint keeps each unit's latest plan, and still counts the others" {
+  release_with_checkpoints()
+  entries = List.filled_by(100, second => entry("a", second + 2))
+  {
+    var journal = open("store")
+    journal.log.set_checkpoint_size(1)
+    _ = journal.commit(batch_of(entries))
+    journal.checkpoint_if_due()
+  }
+
+  expect not has_record(entries)
+  expect released() == released_after[3] and read("store").releases.size() == 3
+  expect stored() == Set.of(overlapping_batches()[0] + entries)
+}
+
+// The store has to hold the releases that were confirmed, and at most the next one.
+fn check_releases(confirmed: Int) {
+  _ = open("store")
+  expect released_after[confirmed..].first_items(2).has(released())
+  if not released().is_empty() { expect stored() == first_batches(1) }
+}
+
+test "a power loss at any write keeps the confirmed releases" with Log = FakeLog.new() {
+  changes = each(0..110)
+  Disk.power_loss_after = changes
+  is_done = {
+    release_with_checkpoints()
+    true
+  } catch _ {
+    false
+  }
+
+  if changes == 109 { expect is_done }  // So every write has been tried.
+
+  Disk.restart(each(0..10))
+  check_releases(count_acknowledged(Log.lines))
 }
