@@ -9,7 +9,7 @@ import rules/histories { Entry, Histories, Screw }
 import rules/releases { Release, Releases }
 import rules/units { Plan, Unit }
 import server/wal
-import ./tally
+import ./tally { Tally }
 
 const log_name = "rundowns"
 const log_files: List<Text> = ["{log_name}.0", "{log_name}.1"]
@@ -54,7 +54,7 @@ pub type Receipt { pub readonly added: Int, pub readonly repeated: Int }
 // The lock comes last, so that the log is closed before the next run is let in.
 pub unique type Journal {
   folder: Path,
-  tallied: Int,
+  tallied: Tally,
   log: wal.BlockingLog,
   pub readonly held: Contents,
   lock: io.Lock,
@@ -81,7 +81,7 @@ pub fn open(folder: Path) -> Journal {
 
   // Opening the log removes a broken last record, so any damage has to be found before that. A new
   // store's tally is saved even if it's there already, since a killed run may not have synced it.
-  if load(folder) is none { tally.save(folder, 0) }
+  if load(folder) is none { tally.save(folder, Tally {}) }
 
   is_new = is_log_blank(folder)
   var held = Contents.new()
@@ -106,7 +106,7 @@ pub fn read(folder: Path) -> Contents {
     last check_tally(_, checked) returned _ and identical(checked, result)
   }
 
-  // Only a tally can vouch that no rundowns are missing.
+  // Only a tally can vouch that nothing is missing.
   claim if succeeds { last tally.read returned some(_) }
 
   _lock = io.lock("{folder}/", shared: true)
@@ -133,7 +133,7 @@ fn load(folder: Path) -> Contents? {
 
     replay(edit held, record)
   }) catch error.Error { cause: :missing, .. } {
-    if tallied > 0 or not is_log_blank(folder) {
+    if tallied != Tally {} or not is_log_blank(folder) {
       fail tally.damaged("a file of its log is missing")
     }
 
@@ -149,19 +149,30 @@ fn is_log_blank(folder: Path) -> Bool {
   not log_files.any(name => io.stat("{folder}/{name}") is some(file) and file.size > 0)
 }
 
-// Returns the tally, and fails if the store has lost either that or some of its rundowns.
-fn check_tally(folder: Path, held: Contents) -> Int {
+// Returns the tally, and fails if the store has lost either that or some of what it counts.
+fn check_tally(folder: Path, held: Contents) -> Tally {
   claim if succeeds {
-    last tally.read returned some(count) and result == count and count <= held.histories.size()
+    last tally.read returned some(counts)
+      and result == counts
+      and counts.rundowns <= held.histories.size()
+      and counts.releases <= held.releases.size()
   }
 
   tallied = tally.read(folder) else fail tally.missing()
-  size = held.histories.size()
-  if size < tallied {
-    fail tally.damaged("it has {size} of its {tallied} rundowns")
+  found = held.tally()
+  if found.rundowns < tallied.rundowns {
+    fail tally.damaged("it has {found.rundowns} of its {tallied.rundowns} rundowns")
+  }
+
+  if found.releases < tallied.releases {
+    fail tally.damaged("it has {found.releases} of its {tallied.releases} releases")
   }
 
   tallied
+}
+
+fn Contents.tally(self) -> Tally {
+  Tally { rundowns: @histories.size(), releases: @releases.size() }
 }
 
 fn replay(edit held: Contents, saved: [u8]) -> Bool {
@@ -281,20 +292,18 @@ pub fn Journal.release(edit self, unit: Unit, plan: Plan) {
   @held.releases.put(release)
 }
 
-// From now on, a log that lacks any of the rundowns held so far counts as damaged. It takes two
-// syncs, unless nothing is new.
+// From now on, a log that lacks any of the rundowns or releases so far counts as damaged. It takes
+// two syncs, unless nothing is new.
 pub fn Journal.update_tally(edit self) {
-  claim before tally.save(_, count) {
-    count == (old @held.histories).size() and last wal.BlockingLog.repair returned true
-  }
+  spec due = Tally { rundowns: (old @held.histories).size(), releases: (old @held.releases).size() }
+  claim before tally.save(_, counts) { counts == due and last wal.BlockingLog.repair returned true }
+  claim if succeeds and due != old @tallied { tally.save returned _ }
 
-  claim if succeeds and (old @held.histories).size() != old @tallied { tally.save returned _ }
-
-  size = @held.histories.size()
-  if size == @tallied { return }
+  counts = @held.tally()
+  if counts == @tallied { return }
   repair(edit @log)
-  tally.save(@folder, size)
-  @tallied = size
+  tally.save(@folder, counts)
+  @tallied = counts
 }
 
 fn repair(edit log: wal.BlockingLog) {

@@ -152,7 +152,7 @@ test "a checkpoint keeps every kind of rundown" (earlier: List<Entry>, later: Li
   }
 
   expect stored() == Set.of(first + later)
-  expect tally.read("store") == stored().size
+  expect tally.read("store") == Tally { rundowns: stored().size }
 
   io.remove("store/tally")
   expect_damage()
@@ -165,7 +165,9 @@ test "a power loss at any write keeps the acknowledged batches" with Log = FakeL
   acknowledged = count_acknowledged(Log.lines)
 
   // So every write has been tried.
-  if changes == 79 { expect tally.read("store") == first_batches(3).size }
+  if changes == 79 {
+    expect tally.read("store") == Tally { rundowns: first_batches(3).size }
+  }
 
   Disk.restart(each(0..10))
   check_recovery(acknowledged)
@@ -387,7 +389,7 @@ test "a batch that's sent again after a kill is in the tally for good" {
   with Fs, Disk, FileInfo, FileControl = Disk.at_snapshot() {
     _ = keep([entry("a", 1)])
     Disk.restart(each(0..10))
-    expect tally.read("store") == 1
+    expect tally.read("store") == Tally { rundowns: 1 }
   }
 }
 
@@ -469,6 +471,9 @@ test "a checkpoint keeps each unit's latest plan, and still counts the others" {
   expect not has_record(entries)
   expect released() == released_after[3] and read("store").releases.size() == 3
   expect stored() == Set.of(overlapping_batches()[0] + entries)
+
+  _ = keep([])
+  expect io.read_text("store/tally") == "102 3\n"
 }
 
 // The store has to hold the releases that were confirmed, and at most the next one.
@@ -492,4 +497,33 @@ test "a power loss at any write keeps the confirmed releases" with Log = FakeLog
 
   Disk.restart(each(0..10))
   check_releases(count_acknowledged(Log.lines))
+}
+
+test "a log that has lost a release is damaged, even if the unit had an earlier one" {
+  plan = plan_up_to(each(2.000, 4.000))  // Its earlier plan, or another.
+  release_with_checkpoints()
+  {
+    var journal = open("store")
+    journal.release("W", plan)
+    journal.update_tally()
+  }
+
+  last_record = bytes.encode(Record { entries: [], release: Release { unit: "W", plan, times: 2 } })
+  (file, start) =
+    store_files().filter_map(((name, saved)) => (name, try saved.find_bytes(last_record)))[0]
+  var saved = io.read("store/{file}")
+  at = start + each(0..last_record.size)
+  if each(false, true) { saved.truncate(at) } else { saved[at] ^= 1 }
+  io.save("store/{file}", saved)
+  expect_damage()
+}
+
+test "a tally of releases that's cut short or garbled is damage" {
+  release_with_checkpoints()
+  expect io.read_text("store/tally") == "2 3\n"
+  io.save(
+    "store/tally",
+    each("2", "2 ", "2 3", "2 \n", " 3\n", "2 -3\n", "2 3 0\n", "2 4\n", "1 4\n", "3 2\n"),
+  )
+  expect_damage()
 }
