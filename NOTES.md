@@ -66,6 +66,7 @@ None.
   is damage if there's no tally. `echo 0 > store/tally` doesn't make up for one lost file of a log.
 - A folder with no tally and no log isn't a store yet, so `ingest` starts one there. It does the same
   with what a crash may leave of a new store: a tally of 0, alone or with one empty file of a log.
+  With both files empty, reports find an empty store, but `release` finds none until an `ingest`.
 - `ingest` says on standard error when it makes a store, even if the inbox is empty.
 - The store's files are made readable only by the user who first runs `ingest`, and then keep any
   owner, group and mode that they're given. `ingest` and `release` fail to write if their user isn't

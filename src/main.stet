@@ -5,9 +5,11 @@ import io
 import system
 import time
 import command/ingest
+import command/release
 import command/reports
 import journal/journal
 import rules/histories { Screw, Shift }
+import rules/units
 import server/wal
 
 // A new way to write the log would go round the claims on these functions.
@@ -24,6 +26,11 @@ claim before journal.Journal.commit(_, batch) {
   last Clock.now returned now and every entry in batch.entries { entry.rundown.time <= now + 10m }
 }
 
+// No unit is released unless its planned screws are within their limits, and all its screws passed.
+claim before journal.Journal.release(engine, unit, plan) {
+  units.is_fit_to_ship(engine.held.histories, unit, plan)
+}
+
 // Only a new batch is compared with the clock, so a report can't depend on when it's asked for.
 claim never uses Clock.now except [ingest.read_batch]
 
@@ -33,6 +40,10 @@ type Command =
   | history(store: cli.File, screw: Screw)    // show a screw's verdict and all of its rundowns
   | rejected(store: cli.File)                 // list the screws that are still rejected
   | export(store: cli.File, ShiftOptions)     // print a shift's rundowns as CSV
+  // release each unit that has no fault
+  | release(store: cli.File, plan: cli.File, unit: UnitNames)
+
+type UnitNames = List<release.Name> where it.size > 0
 
 data ShiftOptions {
   from: time.Timestamp,  // the shift's start, as in 2027-01-07T06:00:00+01:00
@@ -55,6 +66,9 @@ fn run(command: Command) -> u8 {
       shift = Shift { start: options.from.moment(), end: options.to.moment() }
       io.write_stdout(reports.export(journal.read(store.path()).histories, shift))
     }
+    :release(store, plan, names) => if not release.run(store.path(), plan.path(), names) {
+      return 1
+    }
   }
 
   0
@@ -70,6 +84,7 @@ fn main() -> u8 {
     match e {
       io.Error { reason: :closed, .. } => 141  // The reader went away, as `head` does.
       io.Error(failure) => report(2, "{failure}")
+      release.BadPlan(bad) => report(2, "the plan was refused: {bad.reason}")
       error.Error(failure) => report(2, failure.operator_message())
     }
   }

@@ -633,3 +633,127 @@ test "nothing is acknowledged on a full disk" with scenarios {
     expect output("ingest store early") == "acknowledged 1.csv: 3 new, 0 already held\n"
   })
 }
+
+const plan_header = "position,min_torque,max_torque\n"
+
+// Under plan.csv, V1, V1-b and V3 have no faults.
+const assembled = """
+  screw,time,result,torque,angle
+  V1/door/1,2025-03-04T06:10:00Z,pass,11,90
+  V1/hinge,2025-03-04T06:11:00Z,pass,25,90
+  V1/extra,2025-03-04T06:12:00Z,pass,99,90
+  V10/door/1,2025-03-04T06:20:00Z,pass,12,90
+  V10/door/1,2025-03-04T06:21:00Z,loosen,,-360
+  V10/extra,2025-03-04T06:22:00Z,reject,3,20
+  V2/door/1,2025-03-04T06:30:00Z,pass,14.2,120
+  V2/door/1,2025-03-04T06:31:00Z,pass,13.5,5
+  V2/door/1,2025-03-04T06:32:00Z,pass,12,5
+  V2/hinge,2025-03-04T06:33:00Z,pass,22,90
+  V3/door/1,2025-03-04T06:40:00Z,pass,14.2,120
+  V3/door/1,2025-03-04T06:41:00Z,loosen,,-360
+  V3/door/1,2025-03-04T06:42:00Z,pass,13,90
+  V3/hinge,2025-03-04T06:43:00Z,reject,8,40
+  V3/hinge,2025-03-04T06:44:00Z,loosen,,-360
+  V3/hinge,2025-03-04T06:45:00Z,pass,22,90
+  V1-b/door/1,2025-03-04T06:50:00Z,pass,12,90
+  V1-b/hinge,2025-03-04T06:51:00Z,pass,22,90
+  V1,2025-03-04T06:55:00Z,reject,8,40
+  /hinge,2025-03-04T06:56:00Z,reject,8,40
+
+  """
+
+fn write_plan() {
+  write_file("plan.csv", "{plan_header}hinge,20,25\ndoor/1,11,13\n")
+}
+
+fn with_units(scene: fn()) {
+  with_tool(() => {
+    write_file("in/1.csv", assembled)
+    expect output("ingest store in") == "acknowledged 1.csv: 20 new, 0 already held\n"
+    write_plan()
+    scene()
+  })
+}
+
+fn store_files() -> List<List<u8>?> {
+  ["tally", "rundowns.0", "rundowns.1"].map(name => read_file_bytes("store/{name}"))
+}
+
+test "each unit is released or held, in the order given" with scenarios {
+  with_units(() => {
+    answers = """
+      V3: released
+      V10: held
+        V10/door/1: loose
+        V10/extra: rejected
+        V10/hinge: missing
+      V1: released
+      V2: held
+        V2/door/1: torque 14.200 Nm
+      V9: held
+        V9/door/1: missing
+        V9/hinge: missing
+      V1-b: released
+
+      """
+    expect run_command("release store plan.csv V3 V10 V1 V2 V9 V1-b")
+      == CommandResult { exit_code: 1, stdout: answers }
+    expect output("release store plan.csv V1 V1") == "V1: released\nV1: released\n"
+  })
+}
+
+test "a bad or unreadable plan releases nothing" with scenarios {
+  with_units(() => {
+    write_file("bad.csv", "{plan_header}hinge,20,25\nhinge,20,26\n")
+    write_file("empty.csv", plan_header)
+    (file, reason) = each(
+      ("bad.csv", "line 3: an earlier row has the same position"),
+      ("empty.csv", "it has no rows"),
+      ("nowhere.csv", "\"nowhere.csv\": no such file or folder"),
+    )
+
+    found = store_files()
+    expect run_command("release store {file} V2")
+      == CommandResult { exit_code: 2, stderr: "rundown: the plan was refused: {reason}\n" }
+    expect store_files() == found
+  })
+}
+
+test "one bad name for a unit releases nothing, and there has to be a unit" with scenarios {
+  with_units(() => {
+    found = store_files()
+    name = each("V3/door", "/", "", " V3", "V3\u{a0}", "V\u{200b}3", "V\t3")
+    ran = run_command("release store plan.csv V1 '{name}'")
+    expect ran.exit_code == 2 and ran.stdout == "" and ran.stderr.contains("isn't a unit's name")
+    expect run_command("release store plan.csv").exit_code == 2
+    expect store_files() == found
+  })
+}
+
+test "a release doesn't make a store" with scenarios {
+  with_no_store(() => {
+    write_plan()
+    expect run_command("release store plan.csv V1")
+      == CommandResult { exit_code: 2, stderr: "rundown: \"store/\": no such file or folder\n" }
+
+    // Nor does it finish one that a crash left half made.
+    write_file("store/readme", "")
+    made = each(0..=3)
+    if made > 0 { write_file("store/tally", "0\n") }
+    for number in 1..made { write_file("store/rundowns.{number - 1}", "") }
+
+    found = store_files()
+    expect run_command("release store plan.csv V1")
+      == CommandResult { exit_code: 2, stderr: "rundown: there's no store in that folder\n" }
+    expect store_files() == found
+  })
+}
+
+test "releases change no other report" with scenarios {
+  with_units(() => {
+    report = each("history store V1/hinge", "history store V10/hinge", "rejected store", export_all)
+    expected = run_command(report)
+    expect run_command("release store plan.csv V1 V10 V3 V9").exit_code == 1
+    expect run_command(report) == expected
+  })
+}

@@ -2,8 +2,10 @@
 pub module
 
 import csv
+import rules/fault { Fault }
 import rules/histories { Entry, Histories, Screw, Shift }
 import rules/rundown { Rundown }
+import rules/units { Finding }
 import rules/verdict { Verdict }
 
 // Returns the screw's verdict and its rundowns by time, or none if it has never been reported.
@@ -54,6 +56,21 @@ fn add_line(edit text: Text, shown: Rundown, is_open: Bool) {
 
 // Returns the name of each screw that's still rejected, one to a line.
 pub fn rejected(held: Histories) -> Text { held.rejected().map(screw => "{screw}\n").join("") }
+
+// Returns the lines that go under a unit's own.
+pub fn fault_lines(faults: [Finding]) -> Text {
+  faults.map(finding => "  {finding.screw}: {describe(finding.fault)}\n").join("")
+}
+
+fn describe(fault: Fault) -> Text {
+  match fault {
+    :missing => "missing"
+    :rejected => "rejected"
+    :loose => "loose"
+    :torque(some(amount)) => "torque {amount} Nm"
+    :torque(none) => "torque unknown"
+  }
+}
 
 data ExportRow { screw: read Screw, rundown: Rundown, is_open: Bool, verdict: Verdict }
 

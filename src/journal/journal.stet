@@ -84,18 +84,42 @@ pub fn open(folder: Path) -> Journal {
   if load(folder) is none { tally.save(folder, Tally {}) }
 
   is_new = is_log_blank(folder)
+  var journal = open_log(folder, lock)
+
+  // The log only tells the user that it's new, as after a mistyped name, when it's first written.
+  if is_new { journal.log.append(bytes.encode(Record { entries: [] })) }
+
+  journal
+}
+
+// Opens the folder as `open` does, but fails if there's no store in it.
+pub fn open_existing(folder: Path) -> Journal {
+  // Nothing is written until the store has been found to be there, and whole.
+  claim before wal.open_blocking(_, _, _) {
+    last load returned some(_) and last tally.read returned some(_)
+  }
+
+  claim never uses files except [files.read, io.lock, wal.open_blocking]
+  claim if succeeds {
+    last check_tally(_, checked) returned _ and identical(checked, result.held)
+  }
+
+  lock = io.lock("{folder}/")
+
+  // Opening a blank log writes its first lines, which would be to finish making the store.
+  if load(folder) is none or is_log_blank(folder) { fail no_store() }
+  open_log(folder, lock)
+}
+
+fn open_log(folder: Path, take lock: io.Lock) -> Journal {
   var held = Contents.new()
-  var log = wal.open_blocking(folder, log_name, record => {
+  log = wal.open_blocking(folder, log_name, record => {
     claim last replay(_, saved) returned result and saved == record
 
     replay(edit held, record)
   })
 
   tallied = check_tally(folder, held)
-
-  // The log only tells the user that it's new, as after a mistyped name, when it's first written.
-  if is_new { log.append(bytes.encode(Record { entries: [] })) }
-
   Journal { folder, tallied, log, held, lock }
 }
 
@@ -110,7 +134,11 @@ pub fn read(folder: Path) -> Contents {
   claim if succeeds { last tally.read returned some(_) }
 
   _lock = io.lock("{folder}/", shared: true)
-  load(folder) else fail error.failed("there's no store in that folder", :missing, :store)
+  load(folder) else fail no_store()
+}
+
+fn no_store() -> error.Error {
+  error.failed("there's no store in that folder", :missing, :store)
 }
 
 // Changes nothing. It returns none if no store has been made, and fails if the store is damaged.
