@@ -42,6 +42,7 @@ type Command =
   | export(store: cli.File, ShiftOptions)     // print a shift's rundowns as CSV
   // release each unit that has no fault
   | release(store: cli.File, plan: cli.File, unit: UnitNames)
+  | units(store: cli.File)  // list the units, and show which need recalling
 
 type UnitNames = List<release.Name> where it.size > 0
 
@@ -68,6 +69,10 @@ fn run(command: Command) -> u8 {
     }
     :release(store, plan, names) => if not release.run(store.path(), plan.path(), names) {
       return 1
+    }
+    :units(store) => {
+      held = journal.read(store.path())
+      io.write_stdout(reports.standings(held.histories, held.releases))
     }
   }
 

@@ -757,3 +757,106 @@ test "releases change no other report" with scenarios {
     expect run_command(report) == expected
   })
 }
+
+const after_shipping = """
+  screw,time,result,torque,angle
+  V1/hinge,2025-03-04T06:09:00Z,reject,8,40
+  V3/door/1,2025-03-04T07:00:00Z,pass,13.001,2
+  V1-b/hinge,2025-03-04T07:01:00Z,loosen,,-360
+
+  """
+
+const deviation = "max_torque,note,position,min_torque\n15,deviation,door/1,11\n24,,hinge,22\n"
+
+test "a unit is recalled while it has a fault under the plan that it was released with"
+    with scenarios {
+  with_units(() => {
+    expect run_command("release store plan.csv V3 V10 V1 V2 V9 V1-b").exit_code == 1
+    write_file("late/2.csv", after_shipping)
+    expect output("ingest store late") == "acknowledged 2.csv: 3 new, 0 already held\n"
+
+    write_file("plan.csv", deviation)
+    expect output("units store") == """
+      V1: recall
+        V1/hinge: rejected
+      V1-b: recall
+        V1-b/hinge: loose
+      V10: not released
+      V2: not released
+      V3: recall
+        V3/door/1: torque 13.001 Nm
+
+      """
+
+    expect run_command("release store plan.csv V1 V3")
+      == CommandResult { exit_code: 1, stdout: "V1: held\n  V1/hinge: rejected\nV3: released\n" }
+    write_file("rework/3.csv", "{header}V1-b/hinge,2025-03-04T07:30:00Z,pass,21,90\n")
+    expect output("ingest store rework") == "acknowledged 3.csv: 1 new, 0 already held\n"
+
+    scenarios.remove_file("plan.csv")
+    set_clock(each("2001-01-01T00:00:00Z", "2099-01-01T00:00:00Z"))
+    expect output("units store") == """
+      V1: recall
+        V1/hinge: rejected
+      V1-b: released
+      V10: not released
+      V2: not released
+      V3: released
+
+      """
+  })
+}
+
+test "a unit that's held under a new plan keeps its release and its old plan" with scenarios {
+  with_units(() => {
+    _ = output("release store plan.csv V1")
+    write_file("plan.csv", deviation)
+    expect run_command("release store plan.csv V1")
+      == CommandResult { exit_code: 1, stdout: "V1: held\n  V1/hinge: torque 25.000 Nm\n" }
+    expect output("units store").starts_with("V1: released\n")
+  })
+}
+
+test "a unit is listed even if its name can't be released" with scenarios {
+  with_tool(() => {
+    expect output("units store") == ""
+    rows = ["é/a", "V /a", "V/", "v/a"].map(name => "{name},2025-03-04T06:00:00Z,pass,1,2\n")
+    write_file("in/1.csv", header + rows.join(""))
+    _ = output("ingest store in")
+    expect output("units store")
+      == ["V", "V ", "v", "é"].map(unit => "{unit}: not released\n").join("")
+  })
+}
+
+test "a mistyped store isn't taken for one with no recalls" with scenarios {
+  with_tool(() => {
+    expect run_command("units stor")
+      == CommandResult { exit_code: 2, stderr: "rundown: \"stor/\": no such file or folder\n" }
+    expect run_command("units early")
+      == CommandResult { exit_code: 2, stderr: "rundown: there's no store in that folder\n" }
+  })
+}
+
+test "a store that has lost a release is damaged until its loss is accepted" with scenarios {
+  with_units(() => {
+    _ = output("release store plan.csv V1 V3")
+    cut_last_record()
+    found = store_files()
+    ran = run_command(
+      each("units store", "release store plan.csv V3", "rejected store", "ingest store in")
+    )
+    expect ran == CommandResult {
+      exit_code: 2,
+      stderr: "rundown: the journal is damaged: it has 1 of its 2 releases\n",
+    }
+
+    expect store_files() == found
+
+    // README.md gives this way to carry on with what's left.
+    write_file("store/tally", "0\n")
+    expect output("units store").starts_with("V1: released\n")
+    expect output("units store").ends_with("V3: not released\n")
+    expect run_command("release store plan.csv V3").stdout == "V3: released\n"
+    expect read_file("store/tally") == "20 2\n"
+  })
+}

@@ -4,6 +4,7 @@ pub module
 import csv
 import rules/fault { Fault }
 import rules/histories { Entry, Histories, Screw, Shift }
+import rules/releases { Releases, UnitRow }
 import rules/rundown { Rundown }
 import rules/units { Finding }
 import rules/verdict { Verdict }
@@ -56,6 +57,19 @@ fn add_line(edit text: Text, shown: Rundown, is_open: Bool) {
 
 // Returns the name of each screw that's still rejected, one to a line.
 pub fn rejected(held: Histories) -> Text { held.rejected().map(screw => "{screw}\n").join("") }
+
+// Returns a line for each unit that has a rundown, with the faults of those that need recalling.
+pub fn standings(held: Histories, kept: Releases) -> Text {
+  kept.standings(held).map(row => unit_lines(row)).join("")
+}
+
+fn unit_lines(row: UnitRow) -> Text {
+  match row.standing {
+    :not_released => "{row.unit}: not released\n"
+    :released => "{row.unit}: released\n"
+    :recall(faults) => "{row.unit}: recall\n{fault_lines(faults)}"
+  }
+}
 
 // Returns the lines that go under a unit's own.
 pub fn fault_lines(faults: [Finding]) -> Text {

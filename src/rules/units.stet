@@ -47,6 +47,21 @@ spec fn has_no_strays(by_unit: Map<Text, List<Screw>>, held: Histories) -> Bool 
   }
 }
 
+// Returns each unit that has a rundown, by name.
+pub fn Index.names(self, held: Histories) -> List<Text> {
+  proved require @is_for(held)
+  claim every name: Text { result.has(name) == has_a_rundown(held, name) }
+  claim every i in 1..result.size { result[i - 1] < result[i] }
+
+  @by_unit.keys().sorted()
+}
+
+pub spec fn has_a_rundown(held: Histories, unit: Str) -> Bool {
+  any screw: Screw {
+    unit_of(screw) == unit and not held.rundowns(screw).is_empty()
+  }
+}
+
 pub fn unit_of(screw: Screw) -> Str? {
   claim every unit: Unit { (result == unit) == screw.starts_with("{unit}/") }
 
