@@ -860,3 +860,116 @@ test "a store that has lost a release is damaged until its loss is accepted" wit
     expect read_file("store/tally") == "20 2\n"
   })
 }
+
+// A screw of the model above is here a position in one of two units, which are in order of name.
+table Body | unit: Str {
+  plain    | "V"
+  longer   | "V-1"
+}
+
+// Its passes have torques of 9, 10 and 11.
+table Scheme | rows: Str {
+  wide_a     | "a,9,11\n"
+  tight_b    | "b,10,10\n"
+  both       | "b,9,10\na,10,11\n"
+}
+
+table model_limits(scheme: Scheme, screw: Name) -> (F64, F64)? {
+  :wide_a  | :a => (9, 11)
+  :tight_b | :b => (10, 10)
+  :both    | :a => (10, 11)
+  :both    | :b => (9, 10)
+  _        | _  => none
+}
+
+// Like the rest of the model, this is written from the ticket's words. `all` is in a history's
+// order.
+fn model_fault(screw: Name, scheme: Scheme, all: [Sent]) -> Text? {
+  own = all.filter(sent => sent.screw == screw)
+  limits = model_limits(scheme, screw)
+  if own.is_empty() {
+    return if limits is none { none } else { "missing" }
+  }
+
+  if model_verdict(screw, all) != "passed" { return Text(model_verdict(screw, all)) }
+
+  (lowest, highest) = try limits
+  bad = try own.first_where(sent => {
+    sent.turn.result == "pass"
+      and not (sent.turn.torque.to_float() is some(torque) and lowest <= torque <= highest)
+      and model_is_open(Sent { ..sent, turn: :reject }, all)
+  })
+
+  "torque {bad.turn.torque} Nm"
+}
+
+fn model_faults(body: Body, scheme: Scheme, sent: [(Body, Sent)]) -> Text {
+  all = everything().filter(each => sent.has((body, each)))
+  Name.all
+    .filter_map(screw => "  {body.unit}/{screw}: {try model_fault(screw, scheme, all)}\n")
+    .join("")
+}
+
+fn model_units(sent: [(Body, Sent)], kept: Map<Body, Scheme>) -> Text {
+  Body.all
+    .filter(body => sent.any(((other, _)) => other == body))
+    .map(body => {
+      scheme = kept.get(body) else return "{body.unit}: not released\n"
+      faults = model_faults(body, scheme, sent)
+      if faults.is_empty() { "{body.unit}: released\n" } else { "{body.unit}: recall\n{faults}" }
+    })
+    .join("")
+}
+
+// `refit` loosens a screw and tightens it again within every plan, so that releases are common.
+type Step = send(Body, Sent) | refit(Body, Name, Second) | release(Scheme, Body, Body?)
+
+test "releases and recalls match a plain model" (steps: List<Step>) with scenarios {
+  with_tool(() => {
+    var sent = List<(Body, Sent)>(), kept = Map<Body, Scheme>()
+    for step in steps {
+      match step {
+        :send(body, rundown) => sent.push((body, rundown))
+        :refit(body, screw, second) => {
+          if second > 0 {
+            sent.push((body, Sent { screw, second: second - 1, turn: :loosen }))
+          }
+
+          sent.push((body, Sent { screw, second, turn: :hard_pass }))
+        }
+        :release(scheme, first, next) =>
+          check_release(scheme, [some(first), next].filter_map(body => body), sent, edit kept)
+      }
+
+      write_file(
+        "in/1.csv",
+        header + sent.map(((body, each)) => "{body.unit}/{each.line()}\n").join(""),
+      )
+      _ = output("ingest store in")
+      expect output("units store") == model_units(sent, kept)
+    }
+  })
+}
+
+fn check_release(
+  scheme: Scheme,
+  bodies: [Body],
+  sent: [(Body, Sent)],
+  edit kept: Map<Body, Scheme>,
+) {
+  var stdout = "", exit_code = 0
+  for body in bodies {
+    faults = model_faults(body, scheme, sent)
+    if faults.is_empty() {
+      stdout.add("{body.unit}: released\n")
+      kept[body] = scheme
+    } else {
+      stdout.add("{body.unit}: held\n{faults}")
+      exit_code = 1
+    }
+  }
+
+  write_file("plan.csv", plan_header + scheme.rows)
+  expect run_command("release store plan.csv {bodies.map(body => body.unit).join(" ")}")
+    == CommandResult { exit_code, stdout }
+}
