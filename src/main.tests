@@ -973,3 +973,74 @@ fn check_release(
   expect run_command("release store plan.csv {bodies.map(body => body.unit).join(" ")}")
     == CommandResult { exit_code, stdout }
 }
+
+table AtLineEnd | arguments: Str {
+  release       | "release store plan.csv V1 V3"
+  deviate       | "release store deviation.csv V3"
+  ingest        | "ingest store late"
+  units         | "units store"
+}
+
+test "a release and another command at once act as if one ran after the other" with scenarios {
+  set_time_limit(120s)
+  (first, second) = each(
+    (AtLineEnd.release, AtLineEnd.deviate),
+    (AtLineEnd.release, AtLineEnd.ingest),
+    (AtLineEnd.release, AtLineEnd.units),
+    (AtLineEnd.ingest, AtLineEnd.release),
+    (AtLineEnd.units, AtLineEnd.release),
+  )
+
+  with_units(() => {
+    write_file("late/2.csv", after_shipping)
+    write_file("deviation.csv", deviation)
+    check_concurrent(first.arguments, second.arguments, reads: ["units store", export_all])
+  })
+}
+
+test "whatever fails, a new plan replaces the old one or doesn't" with scenarios {
+  with_units(() => {
+    _ = output("release store plan.csv V3")
+    write_file("late/2.csv", after_shipping)
+    _ = output("ingest store late")
+    write_file("plan.csv", deviation)
+
+    // Running it again counts as one more release, so the tally is left to the next test.
+    check_all_or_nothing(
+      "release store plan.csv V3",
+      reads: ["units store", export_all],
+      ignored_files: ["store/tally"],
+    )
+  })
+}
+
+test "whatever fails, each release that was printed is kept, and at most one more" with scenarios {
+  with_units(() => {
+    printed = simulate(() => run_command("release store plan.csv V1 V3").stdout).count("released")
+    power_loss()
+
+    expect ["20\n", "20 1\n", "20 2\n"][printed..].has(read_file("store/tally") else "")
+    kept =
+      output("units store").lines().filter_map(line => line.strip_suffix(": released")).join(" ")
+    expect ["", "V1", "V1 V3"][printed..].first_items(2).has(kept)
+  })
+}
+
+test "nothing is released on a full disk" with scenarios {
+  with_units(() => {
+    set_disk_fault(:full)
+    ran = run_command("release store plan.csv V1")
+    expect ran.exit_code == 2 and ran.stdout == ""
+    set_disk_fault(:ok)
+    expect output("release store plan.csv V1") == "V1: released\n"
+  })
+}
+
+test "a release stops once its lines aren't being read" with scenarios {
+  with_units(() => {
+    process = start_command("release store plan.csv V1 V3")
+    process.close_output()
+    expect process.wait_for_exit(1m) == 141
+    expect output("units store").ends_with("V3: not released\n")
+  })
+}
