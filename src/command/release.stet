@@ -50,10 +50,18 @@ pub fn run(store: Path, file: Path, names: [Name]) -> Bool {
   claim before Journal.release(_, _, _) { Journal.release.calls.size == confirm.calls.size }
   claim if succeeds { Journal.release.calls.size == confirm.calls.size }
 
+  claim if succeeds {
+    after Journal.release returned _ { Journal.checkpoint_if_due called }
+  }
+
   plan = read_plan(file)
   var engine = journal.open_existing(store), is_all_released = true
   index = Index.new(engine.held.histories)
+  spec found = engine.held.histories
   for unit in names {
+    invariant identical(engine.held.histories, found)
+    invariant any journal.open_existing returned opened { identical(opened.held.histories, found) }
+
     faults = index.faults(engine.held.histories, unit, plan)
     if not faults.is_empty() {
       hold(unit, faults)

@@ -64,6 +64,9 @@ pub spec fn has_a_rundown(held: Histories, unit: Str) -> Bool {
 
 pub fn unit_of(screw: Screw) -> Str? {
   claim every unit: Unit { (result == unit) == screw.starts_with("{unit}/") }
+  claim if result is some(name) {
+    not name.is_empty() and not name.has('/') and screw.starts_with("{name}/")
+  }
 
   (unit, position) = screw.cut('/')
   if position is none or unit.is_empty() { none } else { unit }
@@ -139,6 +142,13 @@ pub spec fn is_fit_to_ship(held: Histories, unit: Unit, plan: Plan) -> Bool {
 }
 
 fn fault_of(held: Histories, screw: Screw, plan: Plan) -> Fault? {
+  // A screw is judged by its own rundowns, and by the limits for the rest of its name.
+  claim every unit: Unit {
+    if screw.strip_prefix("{unit}/") is some(rest) {
+      result == fault.find(held.rundowns(screw), plan.get(rest))
+    }
+  }
+
   position = try screw.cut('/').1
   fault.find(held.rundowns(screw), plan.get(position))
 }
