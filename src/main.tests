@@ -924,7 +924,15 @@ fn model_units(sent: [(Body, Sent)], kept: Map<Body, Scheme>) -> Text {
 // `refit` loosens a screw and tightens it again within every plan, so that releases are common.
 type Step = send(Body, Sent) | refit(Body, Name, Second) | release(Scheme, Body, Body?)
 
-test "releases and recalls match a plain model" (steps: List<Step>) with scenarios {
+// Steps that are drawn at random seldom get as far as a recall, unless they come after these.
+fn shipping(scheme: Scheme) -> List<Step> {
+  fitted = Body.all.flat_map(body => Name.all.map(screw => Step.refit(body, screw, 0)))
+  fitted + [Step.release(scheme, :plain, :longer)]
+}
+
+test "releases and recalls match a plain model" (shipped: Scheme?, later: List<Step>)
+    with scenarios {
+  steps = if shipped is some(scheme) { shipping(scheme) + later } else { later }
   with_tool(() => {
     var sent = List<(Body, Sent)>(), kept = Map<Body, Scheme>()
     for step in steps {
