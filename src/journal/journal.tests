@@ -527,3 +527,19 @@ test "a tally of releases that's cut short or garbled is damage" {
   )
   expect_damage()
 }
+
+data RecordBeforeReleases { entries: List<Entry> }
+
+RecordBeforeReleases is Bytes { is_saved = true }
+
+test "a store from before there were releases opens, and takes one" {
+  {
+    var journal = open("store")
+    journal.log.append(bytes.encode(RecordBeforeReleases { entries: overlapping_batches()[0] }))
+    io.save("store/tally", "2\n")
+  }
+
+  expect stored() == first_batches(1) and released().is_empty()
+  release_with_checkpoints()
+  expect stored() == first_batches(1) and released() == released_after[3]
+}
