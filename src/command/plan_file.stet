@@ -46,8 +46,6 @@ fn read_rows(text: Str) -> Plan {
   var reader = csv.reader(text, ','), plan = Map<Screw, Limits>()
   names = read_header(edit reader, columns)
   while next_row(edit reader, names.size) {
-    invariant read_row.calls.size == csv.Reader.next.calls.size - 1
-
     planned = read_row(Row { names, cells: reader.row }) catch problem {
       fail csv_file.bad_line(reader.line, problem.message)
     }

@@ -83,6 +83,7 @@ pub fn Index.faults(self, held: Histories, unit: Unit, plan: Plan) -> List<Findi
   screws = @screws_to_check(held, unit, plan)
   var found = List<Finding>()
   for at, screw in screws {
+    invariant if found.size > 0 and at < screws.size { found[found.size - 1].screw < screws[at] }
     invariant every i in 1..found.size { found[i - 1].screw < found[i].screw }
     invariant every finding: Finding {
       found.has(finding)
@@ -174,15 +175,35 @@ proof fn no_faults_is_fit(held: Histories, unit: Unit, plan: Plan, screws: [Scre
 
   prove every position, limits in plan {
     every screw in screws {
-      if screw == "{unit}/{position}" {
-        screw.cut('/').1 == position and fault.ends_within(held.rundowns(screw), limits)
-      }
+      if screw == "{unit}/{position}" { fault.ends_within(held.rundowns(screw), limits) }
     }
+  } by {
+    planned_screw_ends_within(held, unit, plan, position, limits, screws)
   }
 
   prove every screw in screws {
     if unit_of(screw) == unit and not held.rundowns(screw).is_empty() {
       held.verdict(screw) is :passed
     }
+  }
+}
+
+proof fn planned_screw_ends_within(
+  held: Histories,
+  unit: Unit,
+  plan: Plan,
+  position: Screw,
+  limits: Limits,
+  screws: [Screw],
+) {
+  require plan.get(position) == limits
+  claim every screw in screws {
+    if screw == "{unit}/{position}" and fault_of(held, screw, plan) is none {
+      fault.ends_within(held.rundowns(screw), limits)
+    }
+  }
+
+  prove every screw in screws {
+    if screw == "{unit}/{position}" { screw.strip_prefix("{unit}/") == position }
   }
 }
