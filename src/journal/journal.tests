@@ -499,6 +499,18 @@ test "a power loss at any write keeps the confirmed releases" with Log = FakeLog
   check_releases(count_acknowledged(Log.lines))
 }
 
+test "kills and disk faults keep the confirmed releases" with Log = FakeLog.new() {
+  // A run that starts again would release V under its first plan, so only the first run releases.
+  simulate(() => sim.with_crashes(() => {
+    if Log.lines.has("started") { return }
+    Log.line("started")
+    release_with_checkpoints() catch _ {}
+  }))
+
+  Disk.restart(Sim.below(9))
+  check_releases(count_acknowledged(Log.lines))
+}
+
 test "a log that has lost a release is damaged, even if the unit had an earlier one" {
   plan = plan_up_to(each(2.000, 4.000))  // Its earlier plan, or another.
   release_with_checkpoints()
