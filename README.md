@@ -2,7 +2,8 @@
 
 `rundown` keeps each screw's rundowns in a folder, gives the screw's verdict, and recovers by itself
 after a crash. A re-tightening supersedes a rejection only if a loosening with a negative angle was
-recorded between the two. Rundowns may arrive in any order, and more than once.
+recorded between the two. Rundowns may arrive in any order, and more than once. It also releases
+units against a plan, and shows which of them later need recalling.
 
 ## Running it
 
@@ -35,15 +36,48 @@ recorded between the two. Rundowns may arrive in any order, and more than once.
   if the screw hasn't been tightened since it was last loosened.
 - **`export`** prints CSV, with the rundowns from `--from` up to but not including `--to`. Each row
   has its screw's current verdict, and says whether a rejection is `open` or `superseded`.
-- **The exit code** is 1 for a refused batch or an unknown screw, and 2 for any other failure.
+- **The exit code** is 1 for a refused batch, an unknown screw or a held unit, and 2 for any other
+  failure.
 - **A damaged store,** such as an unfinished copy, gives no verdicts. It's noticed because its file
-  `tally` counts every rundown that was acknowledged, and a log without that file is damaged too.
-  No command changes a damaged store. Copy a store between runs of `ingest`.
+  `tally` counts every rundown that was acknowledged and every release that was printed, and a log
+  without that file is damaged too. No command changes a damaged store. Copy a store between runs of
+  `ingest` and `release`.
   If you have no good copy, `echo 0 > store/tally` accepts a log that has lost its end. Its verdicts
-  may then be wrong until you've ingested the lost batches again.
+  may then be wrong until you've ingested the lost batches again. A unit whose release was lost shows
+  as `not released`, or goes by an earlier plan, until you release it again.
 
-Each command loads the whole store. A million rundowns take about 50 MB of disk, 120 MB of memory
-and half a second to load. `ingest` loads it twice, to look for damage before it changes anything.
+### Releasing units
+In `VIN7/door/1`, the unit is `VIN7` and the position is `door/1`. A screw with no `/`, or nothing
+before it, has no unit.
+
+    cat > plan.csv <<END
+    position,min_torque,max_torque
+    door/1,11,13
+    hinge,20,25
+    END
+
+    out/rundown release store plan.csv VIN6 VIN7    # VIN6: released, VIN7: held, and its faults
+    out/rundown units store                         # VIN6: released, VIN7: not released
+
+- **A plan** has those three columns, and follows a batch's rules. It needs at least one row, and
+  can't repeat a position or have a minimum above its maximum.
+- **A fault** is the first of these that applies to one of a unit's screws: `missing`, if it's
+  planned and has no rundowns; `rejected` or `loose`, if that's its verdict, planned or not; and
+  `torque 14.200 Nm`, if it's planned and has a pass outside its limits that hasn't been superseded
+  as a rejection would be. The limits themselves are allowed.
+- **`release`** answers the units in the order given, and holds those that have a fault. A bad plan or
+  a bad name releases nothing. Put `--` before names that could begin with a dash. `released` is
+  printed once it would survive a power loss, and the store keeps the plan with it. Releasing a unit
+  again replaces its plan, and holding it changes nothing.
+- **`units`** lists each unit that has a rundown as `released`, `not released` or `recall`. A recall is
+  a released unit that now has faults under its kept plan. They follow it, until rework clears them.
+
+### Size
+Each command loads the whole store. A million rundowns take about 60 MB of disk, 120 to 230 MB of
+memory and under a second to load. `ingest` and `release` load it twice, to look for damage before they
+change anything. At that size, releasing 500 units of 100 screws takes about two seconds, on a disk
+that syncs quickly, and `units` about one. Each release has its own copy of its plan, so 10,000 of
+those add about 20 MB of disk and 90 MB of memory.
 
 ## What's proved
 **Verdicts**
@@ -70,9 +104,9 @@ and half a second to load. `ingest` loads it twice, to look for damage before it
   prints an acknowledgment only after a commit has succeeded, and the tally has been brought up to
   date. That the line names the right file and counts, and the exit code, are only tested.
 - An acknowledgment is one line, with no control characters, whatever the file is called.
-- A checkpoint's records hold exactly the rundowns in memory, and `ingest` asks for one, if it's due,
-  after each commit.
-- Replaying a record adds exactly its rundowns, and one that can't be read is refused.
+- A checkpoint's records hold exactly the rundowns in memory and each unit's latest release. One is
+  asked for, if it's due, after each commit and each release.
+- Replaying a record adds exactly its rundowns and its release, and one that can't be read is refused.
 - These proofs stop at the calls that save the tally and those to Stet's log, server/wal. That the
   tally and a checkpoint's records get to the disk, and that the next command gets them and all the
   other records back, is only tested.
@@ -86,27 +120,46 @@ and half a second to load. `ingest` loads it twice, to look for damage before it
 - Turning a rundown, a row or a name into text is only tested, and so is getting from the command
   line to the right report.
 
+**Releases**
+- A unit is only released if each planned screw has a pass within its limits, with no rejection,
+  loosening by a negative angle or torque outside them since, and all of its screws that have rundowns
+  are `passed`. The same holds of a unit that `units` shows as `released`, under its kept plan.
+- A screw's fault is the first that applies, and its torque is the first that remains. A unit's faults
+  are exactly those of its own screws, once each, in order of name.
+- Unless `release` stops with an error, it answers each unit in turn. It holds a unit only if it has
+  faults under the plan that was read, and otherwise releases it with that plan.
+- If a plan is accepted, it has the position and limits of each row and no others, and no position is
+  repeated. That a good plan is accepted, and which names are refused, are only tested.
+- `released` is only printed once the log has confirmed a record with that unit and plan, and the tally
+  has been brought up to date. It's printed before the next release is saved. As for a batch, these
+  proofs stop at the calls to the log and those that save the tally.
+- A release changes no rundown and no other unit's release, and a commit changes no release.
+- The units chosen for `units` are exactly those with a rundown, once each, in order of name. One is a
+  `recall` exactly when it was released and has a fault under its kept plan.
+- Turning these answers and their faults into text is only tested, and so are the exit codes.
+
 The compiler also checks that a batch is committed or abandoned on every path, that only opening
-the store, a commit and a checkpoint add records to the log, and that only reading a batch asks what
-time it is, so no report depends on when it's asked for.
+the store, a commit, a release and a checkpoint add records to the log, and that only reading a batch
+asks what time it is, so no report depends on when it's asked for.
 
 ## What's checked at run time
-- Each command checks that the store has at least as many rundowns as its tally says, and the log
-  checks each record's checksum. It's proved that a report needs a tally, that `ingest` looks for
-  damage before it writes a tally or opens the log for writing, and that it never opens a log without
-  a tally. Telling a damaged store from a folder that has none yet is only tested.
+- Each command checks that the store has at least as many rundowns and releases as its tally says, and
+  the log checks each record's checksum. It's proved that a report needs a tally, that `ingest` and
+  `release` look for damage before they write a tally or open the log for writing, and that they never
+  open a log without a tally. Telling a damaged store from a folder that has none yet is only tested.
 
 ## What's only tested
 Besides the jobs named above:
-- That the files hold the acknowledged batches, each whole, after a kill, a power loss or a disk
-  fault, even during a checkpoint, and that none of those makes a store look damaged. NOTES.md says
-  what happens to the batch that was under way.
+- That the files hold the acknowledged batches, each whole, and the releases that were printed, after
+  a kill, a power loss or a disk fault, even during a checkpoint, and that none of those makes a store
+  look damaged. NOTES.md says what happens to the batch or the release that was under way.
+- That a store from before there were releases opens. A build from then can't read what this one writes.
 - That a store is reported as damaged, and is left as it was, if its log is cut short or changed at
   any byte of its records, or if it has lost some of its files.
 - That the store's files keep their owner, group and mode.
 - That commands which overlap take turns.
-- The reports from end to end, which are compared line by line with a plain model.
+- The reports and `release` from end to end, which are compared line by line with a plain model.
 
 ## The code
-src/rules has the verdict rules, src/journal the files and recovery, and src/command what the
-commands read and print.
+src/rules has the rules for verdicts, faults and recalls, src/journal the files and recovery, and
+src/command what the commands read and print.
