@@ -1,7 +1,11 @@
 # Notes
 
 ## Open questions about the spec
-None.
+- What if a unit does have rundowns at a position that `--without` names? The ticket says that
+  `release` "skips it", but rule 10 lets no rejected, loose or wrongly tightened screw leave. So only
+  `missing` is waived. A screw that's there is judged as usual, the plan's limits included, and can
+  hold or recall its unit. That's stricter than a copy of the plan without the row, which would ignore
+  its torque. And as with such a copy, a screw that was fitted and taken out again is `loose`.
 
 ## Rules that must always hold
 1. A rejected screw stays rejected until it has been loosened, by a negative angle, and then
@@ -15,10 +19,13 @@ None.
 8. What a report says of a store never depends on when it's asked.
 9. No command changes a damaged store, or takes a verdict from it.
 10. A unit is released only if every planned screw has passed within its limits, and none of its
-    screws is rejected or loose.
+    screws is rejected or loose. The one exception is a screw that has no rundowns, and that the unit
+    was said to be built without.
 11. A release that was printed survives any crash, and its unit shows as `recall` exactly while it
-    has a fault under its kept plan.
+    has a fault under its kept plan and what that release skipped.
 12. Plans and releases never change what `history`, `rejected` or `export` says.
+13. A unit is never held or recalled for lacking a screw that it was said to be built without.
+14. A run's `--without` changes nothing for the units that the run doesn't release.
 
 ## Other rules that a user would notice
 - Saving a batch and acknowledging it are two steps. A crash between them leaves that one batch held,
@@ -80,9 +87,11 @@ None.
   a loosening is never compared with the limits, and nor is that of a screw that isn't in the plan.
 - A screw called `VIN7/` is one of VIN7's, which no plan can name. One called `VIN7 /hinge` isn't:
   `units` lists its unit with the space, and `release` refuses that name.
-- A unit with no rundowns is held, with every planned screw missing. One that's named twice in a run
-  is answered twice.
-- Nothing is kept of a unit's being held. So one that's held under a new plan still shows as
-  `released` if it has no fault under the plan that it was released with.
+- A unit with no rundowns is held, with every planned screw missing that wasn't skipped. One that's
+  named twice in a run is answered twice.
+- Nothing is kept of a unit's being held. So one that's held under a new plan, or another `--without`,
+  still shows as `released` if it has no fault under those that it was released with.
+- `--without` is checked after the plan and before the store. If several of its positions aren't in
+  the plan, the message names the first.
 - Saving a release and printing it are two steps. A crash between them, or a store that can't be
   written, ends the run and may leave that one release kept without its line. Earlier ones stand.
