@@ -28,7 +28,7 @@ pub fn run(store: Path, file: Path, names: [Name]) -> Bool {
       and last read_plan(path) returned plan
       and path == file
       and any journal.open_existing returned opened {
-        units.lists_faults(faults, opened.held.histories, unit, plan)
+        units.lists_faults(faults, opened.held.histories, unit, plan, Set())
       }
   }
 
@@ -37,7 +37,7 @@ pub fn run(store: Path, file: Path, names: [Name]) -> Bool {
     last read_plan(path) returned plan
       and path == file
       and identical(kept, plan)
-      and units.lists_faults([], releasing.held.histories, unit, plan)
+      and units.lists_faults([], releasing.held.histories, unit, plan, Set())
   }
 
   // `released` is only printed for the release that has just been kept, once losing it would count
@@ -62,7 +62,7 @@ pub fn run(store: Path, file: Path, names: [Name]) -> Bool {
     invariant identical(engine.held.histories, found)
     invariant any journal.open_existing returned opened { identical(opened.held.histories, found) }
 
-    faults = index.faults(engine.held.histories, unit, plan)
+    faults = index.faults(engine.held.histories, unit, plan, Set())
     if not faults.is_empty() {
       hold(unit, faults)
       is_all_released = false

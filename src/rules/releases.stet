@@ -73,7 +73,7 @@ fn Releases.row_for(self, unit: Text, held: Histories, index: Index) -> UnitRow 
   claim result.unit == unit and @is_up_to_date(result, held)
 
   release = @by_unit.get(unit) else return UnitRow { unit, standing: :not_released }
-  faults = index.faults(held, release.unit, release.plan)
+  faults = index.faults(held, release.unit, release.plan, Set())
   UnitRow { unit, standing: if faults.is_empty() { :released } else { :recall(faults) } }
 }
 
@@ -83,9 +83,9 @@ spec fn Releases.is_up_to_date(self, row: UnitRow, held: Histories) -> Bool {
   release = @by_unit.get(row.unit) else return row.standing is :not_released
   match row.standing {
     :not_released => false
-    :released => units.lists_faults([], held, release.unit, release.plan)
-      and units.is_fit_to_ship(held, release.unit, release.plan)
+    :released => units.lists_faults([], held, release.unit, release.plan, Set())
+      and units.is_fit_to_ship(held, release.unit, release.plan, Set())
     :recall(faults) =>
-      not faults.is_empty() and units.lists_faults(faults, held, release.unit, release.plan)
+      not faults.is_empty() and units.lists_faults(faults, held, release.unit, release.plan, Set())
   }
 }

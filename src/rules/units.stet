@@ -3,11 +3,16 @@ pub module
 
 import ./fault { Fault, Limits }
 import ./histories { Histories, Screw, is_screw_name }
+import ./rundown { Rundown }
 
 pub type Unit = Text where is_screw_name(it) and not it.has('/'), "isn't a unit's name"
 
 // The limits for each position. A position's name follows the rules for a screw's.
 pub type Plan = Map<Screw, Limits> where not it.is_empty()
+
+// The positions that a unit was built without. They needn't have screws, but any that's there after
+// all is judged like the rest.
+pub type Skipped = Set<Screw>
 
 // Which screws each unit has. A unit's name here is whatever its screws' names begin with, so it
 // may be one that can't be a `Unit`.
@@ -75,10 +80,16 @@ pub fn unit_of(screw: Screw) -> Str? {
 pub data Finding { screw: Screw, fault: Fault }
 
 // Returns the unit's faults, by the names of its screws.
-pub fn Index.faults(self, held: Histories, unit: Unit, plan: Plan) -> List<Finding> {
+pub fn Index.faults(
+  self,
+  held: Histories,
+  unit: Unit,
+  plan: Plan,
+  skipped: Skipped,
+) -> List<Finding> {
   proved require @is_for(held)
-  claim lists_faults(result, held, unit, plan)
-  claim if result.is_empty() { is_fit_to_ship(held, unit, plan) }
+  claim lists_faults(result, held, unit, plan, skipped)
+  claim if result.is_empty() { is_fit_to_ship(held, unit, plan, skipped) }
 
   screws = @screws_to_check(held, unit, plan)
   var found = List<Finding>()
@@ -88,14 +99,14 @@ pub fn Index.faults(self, held: Histories, unit: Unit, plan: Plan) -> List<Findi
     invariant every finding: Finding {
       found.has(finding)
         == (screws[..at].has(finding.screw)
-          and fault_of(held, finding.screw, plan) == finding.fault)
+          and fault_of(held, finding.screw, plan, skipped) == finding.fault)
     }
 
-    if fault_of(held, screw, plan) is some(fault) { found.push(Finding { screw, fault }) }
+    if fault_of(held, screw, plan, skipped) is some(fault) { found.push(Finding { screw, fault }) }
   }
 
-  prove if found.is_empty() { is_fit_to_ship(held, unit, plan) } by {
-    no_faults_is_fit(held, unit, plan, screws)
+  prove if found.is_empty() { is_fit_to_ship(held, unit, plan, skipped) } by {
+    no_faults_is_fit(held, unit, plan, skipped, screws)
   }
 
   found
@@ -121,18 +132,26 @@ fn Index.screws_to_check(self, held: Histories, unit: Unit, plan: Plan) -> List<
 }
 
 // Each of the unit's screws that has a fault is listed once, in order, and no other screw is.
-pub spec fn lists_faults(found: [Finding], held: Histories, unit: Unit, plan: Plan) -> Bool {
+pub spec fn lists_faults(
+  found: [Finding],
+  held: Histories,
+  unit: Unit,
+  plan: Plan,
+  skipped: Skipped,
+) -> Bool {
   every i in 1..found.size { found[i - 1].screw < found[i].screw } and every finding: Finding {
     found.has(finding)
-      == (unit_of(finding.screw) == unit and fault_of(held, finding.screw, plan) == finding.fault)
+      == (unit_of(finding.screw) == unit
+        and fault_of(held, finding.screw, plan, skipped) == finding.fault)
   }
 }
 
 // What has to hold of a unit that leaves. It's worded without the rules for faults or for units.
-pub spec fn is_fit_to_ship(held: Histories, unit: Unit, plan: Plan) -> Bool {
+pub spec fn is_fit_to_ship(held: Histories, unit: Unit, plan: Plan, skipped: Skipped) -> Bool {
   every position, limits in plan {
     any screw: Screw {
-      screw == "{unit}/{position}" and fault.ends_within(held.rundowns(screw), limits)
+      screw == "{unit}/{position}"
+        and is_as_planned(held.rundowns(screw), limits, skipped.has(position))
     }
   }
     and every screw: Screw {
@@ -142,16 +161,26 @@ pub spec fn is_fit_to_ship(held: Histories, unit: Unit, plan: Plan) -> Bool {
     }
 }
 
-fn fault_of(held: Histories, screw: Screw, plan: Plan) -> Fault? {
-  // A screw is judged by its own rundowns, and by the limits for the rest of its name.
+spec fn is_as_planned(rundowns: [Rundown], limits: Limits, is_skipped: Bool) -> Bool {
+  fault.ends_within(rundowns, limits) or (is_skipped and rundowns.is_empty())
+}
+
+fn fault_of(held: Histories, screw: Screw, plan: Plan, skipped: Skipped) -> Fault? {
+  // A screw is judged by its own rundowns, and by the limits for the rest of its name. Skipping
+  // that position only lets it be missing.
   claim every unit: Unit {
     if screw.strip_prefix("{unit}/") is some(rest) {
-      result == fault.find(held.rundowns(screw), plan.get(rest))
+      if skipped.has(rest) and held.rundowns(screw).is_empty() {
+        result is none
+      } else {
+        result == fault.find(held.rundowns(screw), plan.get(rest))
+      }
     }
   }
 
   position = try screw.cut('/').1
-  fault.find(held.rundowns(screw), plan.get(position))
+  found = try fault.find(held.rundowns(screw), plan.get(position))
+  if found is :missing and skipped.has(position) { none } else { found }
 }
 
 fn screw_at(unit: Unit, position: Screw) -> Screw {
@@ -161,8 +190,14 @@ fn screw_at(unit: Unit, position: Screw) -> Screw {
   Screw.of("{unit}/{position}") else panic("two names and a slash make a name")
 }
 
-proof fn no_faults_is_fit(held: Histories, unit: Unit, plan: Plan, screws: [Screw]) {
-  require every screw in screws { fault_of(held, screw, plan) is none }
+proof fn no_faults_is_fit(
+  held: Histories,
+  unit: Unit,
+  plan: Plan,
+  skipped: Skipped,
+  screws: [Screw],
+) {
+  require every screw in screws { fault_of(held, screw, plan, skipped) is none }
   require every position, _ in plan {
     any screw in screws { screw == "{unit}/{position}" }
   }
@@ -171,14 +206,16 @@ proof fn no_faults_is_fit(held: Histories, unit: Unit, plan: Plan, screws: [Scre
     if unit_of(screw) == unit and not held.rundowns(screw).is_empty() { screws.has(screw) }
   }
 
-  claim is_fit_to_ship(held, unit, plan)
+  claim is_fit_to_ship(held, unit, plan, skipped)
 
   prove every position, limits in plan {
     every screw in screws {
-      if screw == "{unit}/{position}" { fault.ends_within(held.rundowns(screw), limits) }
+      if screw == "{unit}/{position}" {
+        is_as_planned(held.rundowns(screw), limits, skipped.has(position))
+      }
     }
   } by {
-    planned_screw_ends_within(held, unit, plan, position, limits, screws)
+    no_fault_is_as_planned(held, unit, plan, skipped, position, limits, screws)
   }
 
   prove every screw in screws {
@@ -188,18 +225,19 @@ proof fn no_faults_is_fit(held: Histories, unit: Unit, plan: Plan, screws: [Scre
   }
 }
 
-proof fn planned_screw_ends_within(
+proof fn no_fault_is_as_planned(
   held: Histories,
   unit: Unit,
   plan: Plan,
+  skipped: Skipped,
   position: Screw,
   limits: Limits,
   screws: [Screw],
 ) {
   require plan.get(position) == limits
   claim every screw in screws {
-    if screw == "{unit}/{position}" and fault_of(held, screw, plan) is none {
-      fault.ends_within(held.rundowns(screw), limits)
+    if screw == "{unit}/{position}" and fault_of(held, screw, plan, skipped) is none {
+      is_as_planned(held.rundowns(screw), limits, skipped.has(position))
     }
   }
 

@@ -1,5 +1,5 @@
 import ./histories { Entry }
-import ./rundown { Outcome, Rundown }
+import ./rundown { Outcome }
 
 fn held_of(sent: [(Screw, Outcome)]) -> Histories {
   var held = Histories.new()
@@ -19,9 +19,16 @@ fn plan_for(positions: [Screw]) -> Plan {
   Plan.of(limits) else panic("it has a position")
 }
 
-fn faults(sent: [(Screw, Outcome)], unit: Unit, positions: [Screw]) -> List<Text> {
+fn faults(
+  sent: [(Screw, Outcome)],
+  unit: Unit,
+  positions: [Screw],
+  skipped: [Screw] = [],
+) -> List<Text> {
   held = held_of(sent)
-  Index.new(held).faults(held, unit, plan_for(positions)).map(each => "{each.screw} {each.fault}")
+  Index.new(held)
+    .faults(held, unit, plan_for(positions), Set.of(skipped))
+    .map(each => "{each.screw} {each.fault}")
 }
 
 test "a unit is the name before the first slash" {
@@ -45,4 +52,17 @@ test "a screw of a unit with a similar name counts for nothing" {
 test "any position of any unit names one of its screws" (unit: Unit, position: Screw) {
   expect faults([], unit, [position]) == ["{unit}/{position} missing"]
   expect faults([(screw_at(unit, position), :pass)], unit, [position]).is_empty()
+}
+
+test "only the very position that was skipped may lack its screw" {
+  expect faults([], "V", ["a", "a/1", "A", "b"], skipped: ["a", "b"])
+    == ["V/A missing", "V/a/1 missing"]
+}
+
+test "a screw that's there is judged alike whether or not it was skipped" {
+  held = held_of([("V/a", each(Outcome.all))])
+  limits = Limits { min: each(12.000, 12.001), max: 13 }
+  plan = Plan.of(Map<Screw, Limits>.of_pairs([("a", limits)])) else panic("it has a position")
+  index = Index.new(held)
+  expect index.faults(held, "V", plan, Set<Screw>.of(["a"])) == index.faults(held, "V", plan, Set())
 }
