@@ -27,8 +27,8 @@ claim before journal.Journal.commit(_, batch) {
 }
 
 // No unit is released unless its planned screws are within their limits, and all its screws passed.
-claim before journal.Journal.release(engine, unit, plan) {
-  units.is_fit_to_ship(engine.held.histories, unit, plan, Set())
+claim before journal.Journal.release(engine, unit, plan, skipped) {
+  units.is_fit_to_ship(engine.held.histories, unit, plan, skipped)
 }
 
 // Only a new batch is compared with the clock, so a report can't depend on when it's asked for.

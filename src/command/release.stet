@@ -33,7 +33,7 @@ pub fn run(store: Path, file: Path, names: [Name]) -> Bool {
   }
 
   // It's only released if it has none, and is kept with that plan.
-  claim before Journal.release(releasing, unit, kept) {
+  claim before Journal.release(releasing, unit, kept, _) {
     last read_plan(path) returned plan
       and path == file
       and identical(kept, plan)
@@ -42,12 +42,15 @@ pub fn run(store: Path, file: Path, names: [Name]) -> Bool {
 
   // `released` is only printed for the release that has just been kept, once losing it would count
   // as damage. And each is printed before the next is kept.
-  claim before confirm(unit) { last Journal.release(_, kept, _) returned _ and kept == unit }
+  claim before confirm(unit) {
+    last Journal.release(_, kept, _, _) returned _ and kept == unit
+  }
+
   claim before confirm(_) {
     after Journal.release returned _ { Journal.update_tally returned _ }
   }
 
-  claim before Journal.release(_, _, _) { Journal.release.calls.size == confirm.calls.size }
+  claim before Journal.release(_, _, _, _) { Journal.release.calls.size == confirm.calls.size }
   claim if succeeds { Journal.release.calls.size == confirm.calls.size }
 
   claim if succeeds {
@@ -69,7 +72,7 @@ pub fn run(store: Path, file: Path, names: [Name]) -> Bool {
       continue
     }
 
-    engine.release(unit, plan)
+    engine.release(unit, plan, Set())
     engine.update_tally()
     confirm(unit)
     engine.checkpoint_if_due()

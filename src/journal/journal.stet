@@ -7,7 +7,7 @@ import error
 import io
 import rules/histories { Entry, Histories, Screw }
 import rules/releases { Release, Releases }
-import rules/units { Plan, Unit }
+import rules/units { Plan, Skipped, Unit }
 import server/wal
 import ./tally { Tally }
 
@@ -292,8 +292,8 @@ pub fn Journal.commit(edit self, take batch: Batch) -> Receipt {
 }
 
 // Returns once the release would survive a power loss. It replaces any earlier one of that unit.
-pub fn Journal.release(edit self, unit: Unit, plan: Plan) {
-  spec next = Release { unit, plan, times: (old @held.releases).times(unit) + 1 }
+pub fn Journal.release(edit self, unit: Unit, plan: Plan, skipped: Skipped) {
+  spec next = Release { unit, plan, skipped, times: (old @held.releases).times(unit) + 1 }
 
   // It keeps this release and changes no other. If it fails, it changes none.
   claim if succeeds {
@@ -315,7 +315,7 @@ pub fn Journal.release(edit self, unit: Unit, plan: Plan) {
   claim if succeeds { wal.BlockingLog.append returned _ }
 
   repair(edit @log)
-  release = Release { unit, plan, times: @held.releases.times(unit) + 1 }
+  release = Release { unit, plan, skipped, times: @held.releases.times(unit) + 1 }
   @log.append(bytes.encode(Record { entries: [], release }))
   @held.releases.put(release)
 }

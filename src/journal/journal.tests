@@ -416,35 +416,40 @@ test "a store starts private, and then keeps the owner and the readers that it's
 }
 
 fn plan_up_to(highest: Torque) -> Plan {
-  Plan.of(Map<Screw, Limits>.of_pairs([("door", Limits { min: 0, max: highest })]))
+  limits = Limits { min: 0, max: highest }
+  Plan.of(Map<Screw, Limits>.of_pairs([("door", limits), ("roof", limits), ("tow", limits)]))
     else panic("it has a position")
 }
 
-// Returns each released unit, with the maximum of its plan.
+// Returns each released unit, with the maximum of its plan and what it skipped.
 fn released() -> List<Text> {
-  read("store").releases.by_unit.map((unit, release) => "{unit} {release.plan["door"].max}")
+  read("store").releases.by_unit.map((unit, release) => {
+    "{unit} {release.plan["door"].max} without {release.skipped.keys().join(" ")}"
+  })
 }
 
-test "any release reads back as it was made" (unit: Unit, plan: Plan) {
+test "any release reads back as it was made" (unit: Unit, plan: Plan, skipped: Skipped) {
   {
     var journal = open("store")
-    journal.release(unit, plan)
+    journal.release(unit, plan, skipped)
   }
 
-  expect read("store").releases.by_unit.values() == [Release { unit, plan, times: 1 }]
+  expect read("store").releases.by_unit.values() == [Release { unit, plan, skipped, times: 1 }]
   expect stored().is_empty()
 }
 
 // Unit V is released twice, and the last record of all is its second release.
-fn three_releases() -> List<(Unit, Torque)> { [("V", 1), ("W", 2), ("V", 3)] }
+fn three_releases() -> List<(Unit, Torque, Screw)> {
+  [("V", 1, "tow"), ("W", 2, "tow"), ("V", 3, "roof")]
+}
 
 // Commits a batch, makes the releases in turn with checkpoints between them, and logs each one.
 fn release_with_checkpoints() {
   var journal = open("store")
   journal.log.set_checkpoint_size(1)
   _ = journal.commit(batch_of(overlapping_batches()[0]))
-  for number, (unit, highest) in three_releases() {
-    journal.release(unit, plan_up_to(highest))
+  for number, (unit, highest, position) in three_releases() {
+    journal.release(unit, plan_up_to(highest), Set.of([position]))
     journal.update_tally()
     Log.line("acknowledged {number}")
     journal.checkpoint_if_due()
@@ -453,9 +458,9 @@ fn release_with_checkpoints() {
 
 const released_after: List<List<Text>> = [
   [],
-  ["V 1.000"],
-  ["V 1.000", "W 2.000"],
-  ["V 3.000", "W 2.000"],
+  ["V 1.000 without tow"],
+  ["V 1.000 without tow", "W 2.000 without tow"],
+  ["V 3.000 without roof", "W 2.000 without tow"],
 ]
 
 test "a checkpoint keeps each unit's latest plan, and still counts the others" {
@@ -516,7 +521,7 @@ test "a log that has lost a release is damaged, even if the unit had an earlier 
   release_with_checkpoints()
   {
     var journal = open("store")
-    journal.release("W", plan)
+    journal.release("W", plan, Set())
     journal.update_tally()
   }
 
@@ -554,4 +559,21 @@ test "a store from before there were releases opens, and takes one" {
   expect stored() == first_batches(1) and released().is_empty()
   release_with_checkpoints()
   expect stored() == first_batches(1) and released() == released_after[3]
+}
+
+data ReleaseBeforeSkips { unit: Unit, plan: Plan, times: releases.Times }
+data RecordBeforeSkips { entries: List<Entry>, release: ReleaseBeforeSkips? = none }
+
+RecordBeforeSkips is Bytes { is_saved = true }
+
+test "a release from before positions could be skipped opens, and skips none" (plan: Plan) {
+  {
+    var journal = open("store")
+    release = ReleaseBeforeSkips { unit: "V", plan, times: 2 }
+    journal.log.append(bytes.encode(RecordBeforeSkips { entries: [], release }))
+    io.save("store/tally", "0 2\n")
+  }
+
+  expect read("store").releases.by_unit.values()
+    == [Release { unit: "V", plan, skipped: Set(), times: 2 }]
 }

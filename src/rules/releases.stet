@@ -1,14 +1,15 @@
-// The units that have been released, each with the plan of its latest release.
+// The units that have been released, each with the plan of its latest release and what that
+// skipped.
 pub module
 
 import ./histories { Histories }
-import ./units { Finding, Index, Plan, Unit }
+import ./units { Finding, Index, Plan, Skipped, Unit }
 
 pub type Times = Int where it >= 1
 
 // `times` is how often the unit has been released, including this time. It lets a checkpoint drop
 // the releases that were replaced, and still count them.
-pub data Release { unit: Unit, plan: Plan, times: Times }
+pub data Release { unit: Unit, plan: Plan, times: Times, skipped: Skipped = Set() }
 
 pub type Releases { pub readonly by_unit: Map<Unit, Release>, total: Int }
   claim every unit, release in @by_unit { release.unit == unit }
@@ -73,7 +74,7 @@ fn Releases.row_for(self, unit: Text, held: Histories, index: Index) -> UnitRow 
   claim result.unit == unit and @is_up_to_date(result, held)
 
   release = @by_unit.get(unit) else return UnitRow { unit, standing: :not_released }
-  faults = index.faults(held, release.unit, release.plan, Set())
+  faults = index.faults(held, release.unit, release.plan, release.skipped)
   UnitRow { unit, standing: if faults.is_empty() { :released } else { :recall(faults) } }
 }
 
@@ -83,9 +84,9 @@ spec fn Releases.is_up_to_date(self, row: UnitRow, held: Histories) -> Bool {
   release = @by_unit.get(row.unit) else return row.standing is :not_released
   match row.standing {
     :not_released => false
-    :released => units.lists_faults([], held, release.unit, release.plan, Set())
-      and units.is_fit_to_ship(held, release.unit, release.plan, Set())
-    :recall(faults) =>
-      not faults.is_empty() and units.lists_faults(faults, held, release.unit, release.plan, Set())
+    :released => units.lists_faults([], held, release.unit, release.plan, release.skipped)
+      and units.is_fit_to_ship(held, release.unit, release.plan, release.skipped)
+    :recall(faults) => not faults.is_empty()
+      and units.lists_faults(faults, held, release.unit, release.plan, release.skipped)
   }
 }
