@@ -27,6 +27,7 @@ claim before journal.Journal.commit(_, batch) {
 }
 
 // No unit is released unless its planned screws are within their limits, and all its screws passed.
+// Only those that it was built without may be missing.
 claim before journal.Journal.release(engine, unit, plan, skipped) {
   units.is_fit_to_ship(engine.held.histories, unit, plan, skipped)
 }
@@ -41,10 +42,14 @@ type Command =
   | rejected(store: cli.File)                 // list the screws that are still rejected
   | export(store: cli.File, ShiftOptions)     // print a shift's rundowns as CSV
   // release each unit that has no fault
-  | release(store: cli.File, plan: cli.File, unit: UnitNames)
+  | release(store: cli.File, plan: cli.File, unit: UnitNames, ReleaseOptions)
   | units(store: cli.File)  // list the units, and show which need recalling
 
 type UnitNames = List<release.Name> where it.size > 0
+
+data ReleaseOptions {
+  without: List<cli.AnyText>,  // a position that these units were built without
+}
 
 data ShiftOptions {
   from: time.Timestamp,  // the shift's start, as in 2027-01-07T06:00:00+01:00
@@ -52,6 +57,7 @@ data ShiftOptions {
 } where from < to, "--from has to be before --to"
 
 Command is cli.Cli
+ReleaseOptions is cli.Cli { without as "--without POSITION" }
 ShiftOptions is cli.Cli { from as "--from TIME", to as "--to TIME" }
 
 fn run(command: Command) -> u8 {
@@ -67,8 +73,9 @@ fn run(command: Command) -> u8 {
       shift = Shift { start: options.from.moment(), end: options.to.moment() }
       io.write_stdout(reports.export(journal.read(store.path()).histories, shift))
     }
-    :release(store, plan, names) => if not release.run(store.path(), plan.path(), names) {
-      return 1
+    :release(store, plan, names, options) => {
+      without = options.without.map(position => position.text())
+      if not release.run(store.path(), plan.path(), names, without) { return 1 }
     }
     :units(store) => {
       held = journal.read(store.path())
@@ -90,6 +97,8 @@ fn main() -> u8 {
       io.Error { reason: :closed, .. } => 141  // The reader went away, as `head` does.
       io.Error(failure) => report(2, "{failure}")
       release.BadPlan(bad) => report(2, "the plan was refused: {bad.reason}")
+      release.BadSkip(:unknown(position)) => report(2, "the plan has no position \"{position}\"")
+      release.BadSkip(:everything) => report(2, "--without can't skip all of the plan's positions")
       error.Error(failure) => report(2, failure.operator_message())
     }
   }

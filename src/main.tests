@@ -861,6 +861,117 @@ test "a store that has lost a release is damaged until its loss is accepted" wit
   })
 }
 
+// V3 and V4 have tow bars, and V2 lacks its hinge.
+const with_options = """
+  screw,time,result,torque,angle
+  V1/door/1,2025-03-04T06:00:00Z,pass,12,90
+  V1/hinge,2025-03-04T06:01:00Z,pass,22,90
+  V2/door/1,2025-03-04T06:10:00Z,pass,12,90
+  V3/door/1,2025-03-04T06:20:00Z,pass,12,90
+  V3/hinge,2025-03-04T06:21:00Z,pass,22,90
+  V3/tow/1,2025-03-04T06:22:00Z,pass,85,90
+  V3/tow/2,2025-03-04T06:23:00Z,pass,85,90
+  V4/door/1,2025-03-04T06:30:00Z,pass,12,90
+  V4/hinge,2025-03-04T06:31:00Z,pass,22,90
+  V4/tow/1,2025-03-04T06:32:00Z,pass,85,90
+  V4/tow/2,2025-03-04T06:33:00Z,pass,85,90
+  V5/door/1,2025-03-04T06:40:00Z,pass,12,90
+  V5/hinge,2025-03-04T06:41:00Z,pass,22,90
+
+  """
+
+const no_tow_bar = "--without tow/1 --without tow/2"
+
+fn with_tow_bars(scene: fn()) {
+  with_tool(() => {
+    write_file("in/1.csv", with_options)
+    expect output("ingest store in") == "acknowledged 1.csv: 13 new, 0 already held\n"
+    write_file("plan.csv", "{plan_header}door/1,11,13\nhinge,20,25\ntow/1,80,90\ntow/2,80,90\n")
+    scene()
+  })
+}
+
+fn ingest_row(row: Str) {
+  write_file("late/2.csv", "{header}{row}\n")
+  expect output("ingest store late") == "acknowledged 2.csv: 1 new, 0 already held\n"
+}
+
+test "a unit needs no screw where it was built without one, and its release remembers that"
+    with scenarios {
+  with_tow_bars(() => {
+    expect run_command(
+      "release store plan.csv --without tow/1 V1 --without tow/2 V2 V5 --without tow/1"
+    )
+      == CommandResult {
+        exit_code: 1,
+        stdout: "V1: released\nV2: held\n  V2/hinge: missing\nV5: released\n",
+      }
+
+    // Only the new run's positions count, but a unit that's held keeps its earlier release.
+    expect run_command("release store plan.csv V1 --without tow/1")
+      == CommandResult { exit_code: 1, stdout: "V1: held\n  V1/tow/2: missing\n" }
+    expect run_command("release store plan.csv V3 V5") == CommandResult {
+      exit_code: 1,
+      stdout: "V3: released\nV5: held\n  V5/tow/1: missing\n  V5/tow/2: missing\n",
+    }
+
+    ingest_row("V5/hinge,2025-03-04T07:00:00Z,reject,8,40")
+    expect output("units store") == """
+      V1: released
+      V2: not released
+      V3: released
+      V4: not released
+      V5: recall
+        V5/hinge: rejected
+
+      """
+  })
+}
+
+test "skipping a position that isn't in the plan releases nothing" with scenarios {
+  with_tow_bars(() => {
+    found = store_files()
+    name = each("tow", "tow/", "Tow/1", "V4/tow/1", "tow/1 ", "tow/1,tow/2", "", "-x")
+    expect run_command("release store plan.csv V4 --without tow/2 --without '{name}'")
+      == CommandResult { exit_code: 2, stderr: "rundown: the plan has no position \"{name}\"\n" }
+    expect store_files() == found
+  })
+}
+
+test "skipping every position releases nothing, and a repeat counts once" with scenarios {
+  with_tow_bars(() => {
+    found = store_files()
+    unit = each("V4", "V9")
+    expect run_command(
+      "release store plan.csv {unit} --without door/1 --without hinge {no_tow_bar}"
+    )
+      == CommandResult {
+        exit_code: 2,
+        stderr: "rundown: --without can't skip all of the plan's positions\n",
+      }
+
+    expect store_files() == found
+    expect run_command("release store plan.csv V2 V9 --without hinge {no_tow_bar} {no_tow_bar}")
+      == CommandResult { exit_code: 1, stdout: "V2: released\nV9: held\n  V9/door/1: missing\n" }
+  })
+}
+
+test "a bad screw at a skipped position holds or recalls its unit" with scenarios {
+  (cells, fault) = each(
+    ("reject,8,40", "rejected"),
+    ("loosen,,-360", "loose"),
+    ("pass,79.999,90", "torque 79.999 Nm"),
+  )
+
+  with_tow_bars(() => {
+    expect output("release store plan.csv V1 V3 {no_tow_bar}") == "V1: released\nV3: released\n"
+    ingest_row("V1/tow/1,2025-03-04T07:00:00Z,{cells}")
+    expect output("units store").starts_with("V1: recall\n  V1/tow/1: {fault}\nV2:")
+    expect run_command("release store plan.csv V1 {no_tow_bar}")
+      == CommandResult { exit_code: 1, stdout: "V1: held\n  V1/tow/1: {fault}\n" }
+  })
+}
+
 // A screw of the model above is here a position in one of two units, which are in order of name.
 table Body | unit: Str {
   plain    | "V"

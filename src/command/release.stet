@@ -3,8 +3,8 @@ pub module
 
 import io
 import journal/journal { Journal }
-import rules/histories
-import rules/units { Finding, Index, Plan, Unit }
+import rules/histories { Screw }
+import rules/units { Finding, Index, Plan, Skipped, Unit }
 import ./plan_file
 import ./reports
 
@@ -12,9 +12,11 @@ import ./reports
 pub type Name = Unit where not histories.is_deceptive(it), "isn't a unit's name"
 
 pub data BadPlan { reason: Text }
+pub type BadSkip = unknown(Text) | everything
 
-// Returns whether every unit was released. A journal that can't be written ends the run.
-pub fn run(store: Path, file: Path, names: [Name]) -> Bool {
+// Returns whether every unit was released. They were all built without the positions in `without`.
+// A journal that can't be written ends the run.
+pub fn run(store: Path, file: Path, names: [Name], without: [Text]) -> Bool {
   // Each unit is answered in its turn.
   claim before confirm(unit) { names.get(confirm.calls.size + hold.calls.size) == unit }
   claim before hold(unit, _) { names.get(confirm.calls.size + hold.calls.size) == unit }
@@ -22,22 +24,26 @@ pub fn run(store: Path, file: Path, names: [Name]) -> Bool {
   claim if succeeds { result == (hold.calls.size == 0) }
   claim never uses Stdout except [confirm, hold]
 
-  // A unit is only held for its faults, under the plan in the file, and all of them are shown.
+  // A unit is only held for its faults, under the plan in the file and what this run skips, and all
+  // of them are shown.
   claim before hold(unit, faults) {
     not faults.is_empty()
       and last read_plan(path) returned plan
       and path == file
+      and last find_skipped returned skipped
+      and is_just(skipped, without)
       and any journal.open_existing returned opened {
-        units.lists_faults(faults, opened.held.histories, unit, plan, Set())
+        units.lists_faults(faults, opened.held.histories, unit, plan, skipped)
       }
   }
 
-  // It's only released if it has none, and is kept with that plan.
-  claim before Journal.release(releasing, unit, kept, _) {
+  // It's only released if it has none, and is kept with that plan and just those positions.
+  claim before Journal.release(releasing, unit, kept, skipped) {
     last read_plan(path) returned plan
       and path == file
       and identical(kept, plan)
-      and units.lists_faults([], releasing.held.histories, unit, plan, Set())
+      and is_just(skipped, without)
+      and units.lists_faults([], releasing.held.histories, unit, plan, skipped)
   }
 
   // `released` is only printed for the release that has just been kept, once losing it would count
@@ -58,6 +64,7 @@ pub fn run(store: Path, file: Path, names: [Name]) -> Bool {
   }
 
   plan = read_plan(file)
+  skipped = find_skipped(plan, without)
   var engine = journal.open_existing(store), is_all_released = true
   index = Index.new(engine.held.histories)
   spec found = engine.held.histories
@@ -65,14 +72,14 @@ pub fn run(store: Path, file: Path, names: [Name]) -> Bool {
     invariant identical(engine.held.histories, found)
     invariant any journal.open_existing returned opened { identical(opened.held.histories, found) }
 
-    faults = index.faults(engine.held.histories, unit, plan, Set())
+    faults = index.faults(engine.held.histories, unit, plan, skipped)
     if not faults.is_empty() {
       hold(unit, faults)
       is_all_released = false
       continue
     }
 
-    engine.release(unit, plan, Set())
+    engine.release(unit, plan, skipped)
     engine.update_tally()
     confirm(unit)
     engine.checkpoint_if_due()
@@ -92,6 +99,29 @@ fn read_plan(file: Path) -> Plan {
 
   contents = io.read(file) catch e { fail BadPlan { reason: "{e}" } }
   plan_file.read(contents) catch bad { fail BadPlan { reason: bad.reason } }
+}
+
+fn find_skipped(plan: Plan, without: [Text]) -> Skipped {
+  // Each has to be one of the plan's positions, and one of those has to be left.
+  claim succeeds
+    == (every name in without { plan.has(name) }
+      and any position, _ in plan { not without.has(position) })
+
+  claim if succeeds { is_just(result, without) }
+
+  var skipped = Set<Screw>()
+  for name in without {
+    position = Screw.of(name) else fail BadSkip.unknown(name)
+    if not plan.has(position) { fail BadSkip.unknown(name) }
+    skipped.add(position)
+  }
+
+  if plan.all((position, _) => skipped.has(position)) { fail BadSkip.everything }
+  skipped
+}
+
+spec fn is_just(skipped: Skipped, without: [Text]) -> Bool {
+  every position: Screw { skipped.has(position) == without.has(position) }
 }
 
 // This isn't buffered, so that a crash can leave at most one release kept without its line.
