@@ -978,19 +978,21 @@ table Body | unit: Str {
   longer   | "V-1"
 }
 
-// Its passes have torques of 9, 10 and 11.
-table Scheme | rows: Str {
-  wide_a     | "a,9,11\n"
-  tight_b    | "b,10,10\n"
-  both       | "b,9,10\na,10,11\n"
+// A plan, and what the units were built without. Their passes have torques of 9, 10 and 11.
+table Scheme | rows: Str           | without: Name? {
+  wide_a     | "a,9,11\n"          | none
+  tight_b    | "b,10,10\n"         | none
+  both       | "b,9,10\na,10,11\n" | none
+  no_a       | "b,9,10\na,10,11\n" | :a
+  no_b       | "b,9,10\na,10,11\n" | :b
 }
 
 table model_limits(scheme: Scheme, screw: Name) -> (F64, F64)? {
-  :wide_a  | :a => (9, 11)
-  :tight_b | :b => (10, 10)
-  :both    | :a => (10, 11)
-  :both    | :b => (9, 10)
-  _        | _  => none
+  :wide_a                 | :a => (9, 11)
+  :tight_b                | :b => (10, 10)
+  :both or :no_a or :no_b | :a => (10, 11)
+  :both or :no_a or :no_b | :b => (9, 10)
+  _                       | _  => none
 }
 
 // Like the rest of the model, this is written from the ticket's words. `all` is in a history's
@@ -999,7 +1001,7 @@ fn model_fault(screw: Name, scheme: Scheme, all: [Sent]) -> Text? {
   own = all.filter(sent => sent.screw == screw)
   limits = model_limits(scheme, screw)
   if own.is_empty() {
-    return if limits is none { none } else { "missing" }
+    return if limits is none or scheme.without == screw { none } else { "missing" }
   }
 
   if model_verdict(screw, all) != "passed" { return Text(model_verdict(screw, all)) }
@@ -1037,7 +1039,8 @@ type Step = send(Body, Sent) | refit(Body, Name, Second) | release(Scheme, Body,
 
 // Steps that are drawn at random seldom get as far as a recall, unless they come after these.
 fn shipping(scheme: Scheme) -> List<Step> {
-  fitted = Body.all.flat_map(body => Name.all.map(screw => Step.refit(body, screw, 0)))
+  screws = Name.all.filter(screw => scheme.without != screw)
+  fitted = Body.all.flat_map(body => screws.map(screw => Step.refit(body, screw, 0)))
   fitted + [Step.release(scheme, :plain, :longer)]
 }
 
@@ -1089,7 +1092,8 @@ fn check_release(
   }
 
   write_file("plan.csv", plan_header + scheme.rows)
-  expect run_command("release store plan.csv {bodies.map(body => body.unit).join(" ")}")
+  option = if scheme.without is some(position) { "--without {position} " } else { "" }
+  expect run_command("release store plan.csv {option}{bodies.map(body => body.unit).join(" ")}")
     == CommandResult { exit_code, stdout }
 }
 
@@ -1114,6 +1118,17 @@ test "a release and another command at once act as if one ran after the other" w
     write_file("late/2.csv", after_shipping)
     write_file("deviation.csv", deviation)
     check_concurrent(first.arguments, second.arguments, reads: ["units store", export_all])
+  })
+}
+
+test "two releases at once each skip only their own positions" with scenarios {
+  set_time_limit(120s)
+  with_tow_bars(() => {
+    check_concurrent(
+      "release store plan.csv V1 V2 {no_tow_bar}",
+      "release store plan.csv V2 V5 --without hinge {no_tow_bar}",
+      reads: ["units store"],
+    )
   })
 }
 

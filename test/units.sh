@@ -60,3 +60,10 @@ code=0
 "$PROGRAM" release store moved.csv VIN7 > answers || code=$?
 expect_equal 'the exit code of a held unit' "$code" 1
 printf 'VIN7: held\n  VIN7/door/3: torque 14.200 Nm\n' | diff - answers
+
+# The option may even come before the store and the plan, which are all that the program may open.
+{ cat moved.csv; seq -f 'tow/%g,80,90' 1 100; } > full.csv
+timeout 60 "$PROGRAM" release $(seq -f '--without tow/%g' 1 100) store full.csv \
+  $(seq -f 'VIN%g' 8 499) > answers
+seq -f 'VIN%g: released' 8 499 | diff - answers
+expect_equal 'recalled, with positions skipped' "$(count_units recall)" 1
