@@ -34,6 +34,7 @@ pub fn run(store: Path, file: Path, names: [Name], without: [Text]) -> Bool {
       and is_just(skipped, without)
       and any journal.open_existing returned opened {
         units.lists_faults(faults, opened.held.histories, unit, plan, skipped)
+          and units.asks_for_none_skipped(faults, opened.held.histories, unit, skipped)
       }
   }
 
@@ -45,6 +46,9 @@ pub fn run(store: Path, file: Path, names: [Name], without: [Text]) -> Bool {
       and is_just(skipped, without)
       and units.lists_faults([], releasing.held.histories, unit, plan, skipped)
   }
+
+  // The store isn't touched if a position is unknown, or if there's none left to check.
+  claim before journal.open_existing(_) { last read_plan returned plan and can_skip(plan, without) }
 
   // `released` is only printed for the release that has just been kept, once losing it would count
   // as damage. And each is printed before the next is kept.
@@ -102,11 +106,7 @@ fn read_plan(file: Path) -> Plan {
 }
 
 fn find_skipped(plan: Plan, without: [Text]) -> Skipped {
-  // Each has to be one of the plan's positions, and one of those has to be left.
-  claim succeeds
-    == (every name in without { plan.has(name) }
-      and any position, _ in plan { not without.has(position) })
-
+  claim succeeds == can_skip(plan, without)
   claim if succeeds { is_just(result, without) }
 
   var skipped = Set<Screw>()
@@ -118,6 +118,11 @@ fn find_skipped(plan: Plan, without: [Text]) -> Skipped {
 
   if plan.all((position, _) => skipped.has(position)) { fail BadSkip.everything }
   skipped
+}
+
+// Each has to be one of the plan's positions, and one of those has to be left.
+spec fn can_skip(plan: Plan, without: [Text]) -> Bool {
+  every name in without { plan.has(name) } and any position, _ in plan { not without.has(position) }
 }
 
 spec fn is_just(skipped: Skipped, without: [Text]) -> Bool {

@@ -88,5 +88,6 @@ spec fn Releases.is_up_to_date(self, row: UnitRow, held: Histories) -> Bool {
       and units.is_fit_to_ship(held, release.unit, release.plan, release.skipped)
     :recall(faults) => not faults.is_empty()
       and units.lists_faults(faults, held, release.unit, release.plan, release.skipped)
+      and units.asks_for_none_skipped(faults, held, release.unit, release.skipped)
   }
 }

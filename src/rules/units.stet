@@ -90,6 +90,7 @@ pub fn Index.faults(
   proved require @is_for(held)
   claim lists_faults(result, held, unit, plan, skipped)
   claim if result.is_empty() { is_fit_to_ship(held, unit, plan, skipped) }
+  claim asks_for_none_skipped(result, held, unit, skipped)
 
   screws = @screws_to_check(held, unit, plan)
   var found = List<Finding>()
@@ -163,6 +164,20 @@ pub spec fn is_fit_to_ship(held: Histories, unit: Unit, plan: Plan, skipped: Ski
 
 spec fn is_as_planned(rundowns: [Rundown], limits: Limits, is_skipped: Bool) -> Bool {
   fault.ends_within(rundowns, limits) or (is_skipped and rundowns.is_empty())
+}
+
+// A unit is never stopped for lacking a screw that it was said to be built without.
+pub spec fn asks_for_none_skipped(
+  found: [Finding],
+  held: Histories,
+  unit: Unit,
+  skipped: Skipped,
+) -> Bool {
+  every finding in found {
+    every position in skipped {
+      if finding.screw == "{unit}/{position}" { not held.rundowns(finding.screw).is_empty() }
+    }
+  }
 }
 
 fn fault_of(held: Histories, screw: Screw, plan: Plan, skipped: Skipped) -> Fault? {
