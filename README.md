@@ -58,6 +58,7 @@ before it, has no unit.
 
     out/rundown release store plan.csv VIN6 VIN7    # VIN6: released, VIN7: held, and its faults
     out/rundown units store                         # VIN6: released, VIN7: not released
+    out/rundown release store plan.csv VIN8 --without hinge    # VIN8 was built without a hinge
 
 - **A plan** has those three columns, and follows a batch's rules. It needs at least one row, and
   can't repeat a position or have a minimum above its maximum.
@@ -69,8 +70,15 @@ before it, has no unit.
   a bad name releases nothing. Put `--` before names that could begin with a dash. `released` is
   printed once it would survive a power loss, and the store keeps the plan with it. Releasing a unit
   again replaces its plan, and holding it changes nothing.
+- **`--without POSITION`** says that all the units in this run were built without that position, so
+  its screw isn't `missing`. If a unit has rundowns there after all, they're judged as usual, against
+  the plan's limits too. Give it once for each position, before, between or after the units, but ahead
+  of any `--`. Each has to be exactly one of the plan's, so `tow` doesn't stand for `tow/1`, and one
+  position has to be left. Otherwise the exit code is 2, and nothing is released. The store keeps what
+  a release skipped with its plan, and a later release of that unit goes only by its own `--without`.
 - **`units`** lists each unit that has a rundown as `released`, `not released` or `recall`. A recall is
-  a released unit that now has faults under its kept plan. They follow it, until rework clears them.
+  a released unit that now has faults under its kept plan and what that release skipped. They follow
+  it, until rework clears them.
 
 ### Size
 Each command loads the whole store. A million rundowns take about 60 MB of disk, 120 to 230 MB of
@@ -123,19 +131,25 @@ those add about 20 MB of disk and 90 MB of memory.
 **Releases**
 - A unit is only released if each planned screw has a pass within its limits, with no rejection,
   loosening by a negative angle or torque outside them since, and all of its screws that have rundowns
-  are `passed`. The same holds of a unit that `units` shows as `released`, under its kept plan.
+  are `passed`. The one exception is a planned screw that has no rundowns and was skipped. The same
+  holds of a unit that `units` shows as `released`, under its kept plan and what that release skipped.
+- A unit is never held or recalled for a skipped screw that has no rundowns. One that has some is
+  judged as if it hadn't been skipped.
 - A screw's fault is the first that applies, and its torque is the first that remains. A unit's faults
   are exactly those of its own screws, once each, in order of name.
 - Unless `release` stops with an error, it answers each unit in turn. It holds a unit only if it has
-  faults under the plan that was read, and otherwise releases it with that plan.
+  faults under the plan that was read and this run's `--without`, and otherwise releases it with that
+  plan and just those positions.
+- `--without` is accepted exactly if its positions are all in the plan and leave one over, and the
+  store isn't opened otherwise. Reading them from the command line is only tested.
 - If a plan is accepted, it has the position and limits of each row and no others, and no position is
   repeated. That a good plan is accepted, and which names are refused, are only tested.
-- `released` is only printed once the log has confirmed a record with that unit and plan, and the tally
-  has been brought up to date. It's printed before the next release is saved. As for a batch, these
-  proofs stop at the calls to the log and those that save the tally.
+- `released` is only printed once the log has confirmed a record with that unit, its plan and what it
+  skipped, and the tally has been brought up to date. It's printed before the next release is saved.
+  As for a batch, these proofs stop at the calls to the log and those that save the tally.
 - A release changes no rundown and no other unit's release, and a commit changes no release.
 - The units chosen for `units` are exactly those with a rundown, once each, in order of name. One is a
-  `recall` exactly when it was released and has a fault under its kept plan.
+  `recall` exactly when it was released and has a fault under its kept plan and what it skipped.
 - Turning these answers and their faults into text is only tested, and so are the exit codes.
 
 The compiler also checks that a batch is committed or abandoned on every path, that only opening
@@ -153,7 +167,9 @@ Besides the jobs named above:
 - That the files hold the acknowledged batches, each whole, and the releases that were printed, after
   a kill, a power loss or a disk fault, even during a checkpoint, and that none of those makes a store
   look damaged. NOTES.md says what happens to the batch or the release that was under way.
-- That a store from before there were releases opens. A build from then can't read what this one writes.
+- That a store from before there were releases, or before `--without`, opens. A build from before
+  releases can't read what this one writes, and one from before `--without` can't read its releases,
+  even those that skip nothing.
 - That a store is reported as damaged, and is left as it was, if its log is cut short or changed at
   any byte of its records, or if it has lost some of its files.
 - That the store's files keep their owner, group and mode.
