@@ -88,79 +88,84 @@ that syncs quickly, and `units` about one. Each release has its own copy of its 
 those add about 20 MB of disk and 90 MB of memory.
 
 ## What's proved
+A store keeps its data in a *log*, to which each batch or release is added as one *record*. From time
+to time a *checkpoint* rewrites the log from what's in memory.
+
+The proofs cover the rules below, but these jobs around them are only tested:
+- Reading the command line, and passing its store, plan, names, times and `--without` to the command.
+- Splitting a batch or a plan into a header and rows, accepting a good file, and refusing a bad name
+  or header.
+- Getting records to the disk and back. The proofs stop at the calls to Stet's log, server/wal.
+- Keeping the file `tally` up to date. It's proved that an update is asked for before each
+  `acknowledged` or `released`, but not that the file then has the new counts.
+- Turning answers into text, except where a rule says so, and the exit codes.
+
 **Verdicts**
 - A screw is rejected exactly when one of its rejections has no later tightening with a loosening
   by a negative angle strictly between the two.
-- It's passed only if a pass came after every rejection and every such loosening.
+- It's passed only if a pass came after all its rejections, and all its loosenings by a negative angle.
 - The order of its rundowns, and repeats of them, don't change its verdict. Nor does adding a
   rundown for another screw.
 
 **Reading a batch**
 - Unless `ingest` stops with an error, it reads every batch that the inbox had when it started,
-  however many there are, and acknowledges or refuses each one.
-- If a file is accepted, its batch has the rundown of each row and no others. Each is under the very
-  name in its row, with that row's time, result, torque and angle. `ingest` commits it as it was read.
-- No rundown is committed whose time is more than ten minutes ahead of the latest reading of the
-  station's clock, and a row is only called `future` if it's further ahead than that.
-- Splitting the file into a header and rows of cells is only tested. So are which file names count
-  as batches, that a good file is accepted, and which screws' names and headers are refused.
+  however many there are, and acknowledges or refuses each one. Which file names count as batches is
+  only tested.
+- If a file is accepted, its batch has the rundown of each row and no others, with exactly that row's
+  screw, time, result, torque and angle. `ingest` saves it as it was read.
+- No rundown is saved whose time is more than ten minutes ahead of the station's clock, and a row is
+  only refused as being in the future if it's further ahead than that.
 
 **Keeping it**
-- In memory, a history has each rundown once. A commit adds exactly its batch, or nothing if it fails.
-- A commit gives the log at most one record, whose bytes hold exactly the rundowns that are new. It
-  succeeds only once the log has confirmed those, and what it recovered from any crash. `ingest`
-  prints an acknowledgment only after a commit has succeeded, and the tally has been brought up to
-  date. That the line names the right file and counts, and the exit code, are only tested.
-- An acknowledgment is one line, with no control characters, whatever the file is called.
-- A checkpoint's records hold exactly the rundowns in memory and each unit's latest release. One is
-  asked for, if it's due, after each commit and each release.
-- Replaying a record adds exactly its rundowns and its release, and one that can't be read is refused.
-- These proofs stop at the calls that save the tally and those to Stet's log, server/wal. That the
-  tally and a checkpoint's records get to the disk, and that the next command gets them and all the
-  other records back, is only tested.
+- Saving a batch adds exactly its rundowns to those in memory, each once, or none if it fails.
+- A batch's new rundowns, and no others, go to the log in a single record.
+- `acknowledged` is only printed once the log has confirmed that record, and whatever it recovered
+  from a crash. It's one line, with no control characters, whatever the file is called. That it names
+  the right file and counts is only tested.
+- A checkpoint is given exactly the rundowns in memory and each unit's latest release. One is asked
+  for, if it's due, after each batch or release that's saved.
+- Loading a record adds exactly its rundowns and its release. One that can't be read is refused.
 
 **Reports**
 - `history` begins with the screw's verdict, and ends with the exact sum of all its angles, which
-  can't overflow. It takes each rundown once, in order, and finds which rejections are open.
+  can't overflow. It lists each rundown once, in order, and finds which rejections are open.
 - `export` has one row for each rundown in the shift and no others, in order, each with its screw's
   verdict and whether it's an open rejection. NOTES.md gives both orders, which have no ties.
-- The screws chosen for `rejected` are exactly those with that verdict, once each, in order of name.
-- Turning a rundown, a row or a name into text is only tested, and so is getting from the command
-  line to the right report.
+- `rejected` finds exactly the screws with that verdict, once each, in order of name.
+- `units` finds exactly the units that have a rundown, once each, in order of name. One is a `recall`
+  exactly when it was released and has a fault under its kept plan and what that release skipped.
 
 **Releases**
-- A unit is only released if each planned screw has a pass within its limits, with no rejection,
-  loosening by a negative angle or torque outside them since, and all of its screws that have rundowns
-  are `passed`. The one exception is a planned screw that has no rundowns and was skipped. The same
-  holds of a unit that `units` shows as `released`, under its kept plan and what that release skipped.
+- A unit is only released if all of its screws that have rundowns are `passed`, and each planned screw
+  has a pass within its limits. Since that pass, the screw can't have been rejected, loosened by a
+  negative angle or tightened to a torque outside them. Only a skipped screw may have no rundowns.
+- The same holds of a unit that `units` shows as `released`, under its kept plan and what it skipped.
 - A unit is never held or recalled for a skipped screw that has no rundowns. One that has some is
   judged as if it hadn't been skipped.
-- A screw's fault is the first that applies, and its torque is the first that remains. A unit's faults
-  are exactly those of its own screws, once each, in order of name.
+- A screw's fault is the first that applies. A `torque` fault gives the earliest pass outside the
+  limits that hasn't been superseded. A unit's faults are exactly those of its own screws, once each,
+  in order of name.
 - Unless `release` stops with an error, it answers each unit in turn. It holds a unit only if it has
-  faults under the plan that was read and this run's `--without`, and otherwise releases it with that
-  plan and just those positions.
-- `--without` is accepted exactly if its positions are all in the plan and leave one over, and the
-  store isn't opened otherwise. Reading them from the command line is only tested.
+  faults under this run's plan and `--without`. Otherwise it releases it, and keeps just those with it.
+- `--without` is accepted exactly if its positions are all in the plan and leave one over. Otherwise
+  the store isn't opened.
 - If a plan is accepted, it has the position and limits of each row and no others, and no position is
-  repeated. That a good plan is accepted, and which names are refused, are only tested.
+  repeated.
 - `released` is only printed once the log has confirmed a record with that unit, its plan and what it
-  skipped, and the tally has been brought up to date. It's printed before the next release is saved.
-  As for a batch, these proofs stop at the calls to the log and those that save the tally.
-- A release changes no rundown and no other unit's release, and a commit changes no release.
-- The units chosen for `units` are exactly those with a rundown, once each, in order of name. One is a
-  `recall` exactly when it was released and has a fault under its kept plan and what it skipped.
-- Turning these answers and their faults into text is only tested, and so are the exit codes.
+  skipped. It's printed before the next release is saved.
+- A release changes no rundown and no other unit's release, and a batch changes no release.
 
-The compiler also checks that a batch is committed or abandoned on every path, that only opening
-the store, a commit, a release and a checkpoint add records to the log, and that only reading a batch
+The compiler also checks that a batch is saved or abandoned on every path, and that records are only
+added to the log by opening the store, a batch, a release or a checkpoint. And only reading a batch
 asks what time it is, so no report depends on when it's asked for.
 
 ## What's checked at run time
 - Each command checks that the store has at least as many rundowns and releases as its tally says, and
-  the log checks each record's checksum. It's proved that a report needs a tally, that `ingest` and
-  `release` look for damage before they write a tally or open the log for writing, and that they never
-  open a log without a tally. Telling a damaged store from a folder that has none yet is only tested.
+  the log checks each record's checksum. An old tally can't show that newer records are lost, so copy
+  a store to a new folder, and not over an older copy.
+- It's proved that a report needs a tally, that `ingest` and `release` look for damage before they
+  write a tally or open the log for writing, and that they never open a log without a tally. Telling a
+  damaged store from a folder that has no store yet is only tested.
 
 ## What's only tested
 Besides the jobs named above:
