@@ -57,3 +57,67 @@ Two slips in a scratch copy left all 187 claims proved. The committed code has n
 - `Journal.commit` and `Journal.release` set `@tallied` to the new counts. Then `acknowledged` and
   `released` are printed while the file `tally` still says 0.
 - `main` passes only the first 100 units to `release.run`.
+
+## 2027-01-07, of f73ff56
+A second review of the same code, which looked where the first didn't. It found two more bugs, and
+neither loses data. The first review's bug is still open.
+
+### Bug 1: reports that overlap keep `ingest` out for as long as they go on
+    mkdir inbox late
+    { echo screw,time,result,torque,angle
+      seq -f 'V%.0f/a,2025-03-04T06:00:00Z,pass,12,90' 1000000; } > inbox/1.csv
+    rundown ingest store inbox
+    { echo screw,time,result,torque,angle
+      echo V1/a,2025-03-04T07:00:00Z,reject,8,40; } > late/2.csv
+    for loop in 1 2 3 4; do
+      for n in $(seq 200); do rundown history store V1/a; done > asked.$loop &
+    done
+    sleep 2; time rundown ingest store late
+
+- **The right answer:** `ingest` waits for the reports that are under way, about a second, and then has
+  its turn. README.md says "commands which overlap take turns". Alone, this `ingest` takes 1.2 s.
+- **What it did:** it took 2 min 35 s, and only got in as the loops ended. All 800 reports said
+  `V1/a: passed`, though nearly all began after the `ingest` that had its rejection. Its one message
+  says to "end the run that has" the lock, but no one run does.
+- **Lighter use,** with loops of `rejected` on a million rundowns: two held it up for 35 s, and three
+  for 135 s. Six that each paused a second between runs held it up for 25 s, but three such didn't.
+- **A later `release` can also get in first.** `flock -s store sleep 5` stood in for a slow report.
+  An `ingest` with a rejection for V1 began to wait, and a `release` of V1 began 4.7 s after it. In
+  five tries out of five, `V1: released` was printed, and then the rejection was acknowledged.
+
+### Bug 2 (minor): a store's path can't end in `/.`
+    rundown rejected store/.
+
+- **The right answer:** the same as for `store`, since it's the same folder. `store/./`, `.`, `..` and
+  an inbox called `inbox/.` all work.
+- **What it did:** it exits with 2, and says `"(an invalid path, such as one with a name that's empty,
+  . or .., or contains a slash)": the path or the operation is invalid`. So do `ingest` and `release`.
+
+### For the owner to decide
+Each was seen on the built program.
+1. **A batch that's replaced during `ingest` is acknowledged by the same name.** A new `0600.csv`, with a
+   rejection, was renamed into place just after the old one was read. `acknowledged 0600.csv` was
+   printed, and deleting that file, as README.md allows, lost the rejection. Nothing tells the
+   controller never to use a name twice.
+2. **Two stray quotes in an ignored column hide the rows between them.** With a `note` of `"long bit`
+   in one row and `socket 1/2"` two rows on, the batch is acknowledged as `1 new`. The rejection between
+   them isn't kept, and its screw is `passed`. That's valid CSV, and one stray quote is refused.
+3. **Batches in a folder inside the inbox are passed over,** with no message and exit code 0.
+4. **A batch that's deleted while `ingest` waits for its turn is `refused`,** with exit code 1. So a
+   script that deletes what one run acknowledged can raise a false alarm in the next.
+5. **A file that's too large for memory holds up the batches after it.** With 4 GB allowed, a sparse
+   `0.csv` of 100 GB ended `ingest` with `stopped: Memory` and exit code 102, where README.md gives 2.
+
+### What was tried, and was right
+- 2,493 runs with a fault injected by strace: an I/O error at each call that opens, reads or writes a
+  file, and also a full disk or a kill at each one that writes, with errors that pass and that last. They
+  covered a new store, `ingest` and `release` across a checkpoint, recovery from a kill, and `units`.
+  Nothing printed was lost, no store looked damaged, and running the command again finished the job.
+- 2,056 stores as a power loss could leave them, rebuilt from traces of the built program with random
+  unsynced sectors and renames left out, some just after a kill. The same held of all of them.
+- Paths with links, `..` and `/./`, a store that's its own inbox or inside another store, and a copy
+  made of hard links.
+- Bare CRs, zero bytes, the year 0, a leap second, nanoseconds, `-0.00`, and names that look like
+  numbers or formulas in an export.
+- Not tried: a real power loss, a disk that's really full, or a second user. What README.md calls
+  proved wasn't checked again, as the issue asked.
