@@ -1178,3 +1178,42 @@ test "a release stops once its lines aren't being read" with scenarios {
     expect output("units store").ends_with("V3: not released\n")
   })
 }
+
+const line_break = "a cell has a line break in it, which a stray quote can cause"
+
+test "two stray quotes can't hide a rejection" with scenarios {
+  with_tool(() => {
+    write_file(
+      "in/1.csv",
+      """
+        screw,time,result,torque,angle,note
+        V1/a,2025-03-04T06:00:00Z,pass,12,90,"long bit
+        V1/a,2025-03-04T06:01:00Z,reject,8,40,
+        V2/a,2025-03-04T06:02:00Z,pass,12,90,socket 1/2"
+
+        """,
+    )
+    expect run_command("ingest store in") == CommandResult {
+      exit_code: 1,
+      stderr: "rundown: 1.csv was refused: line 2: {line_break}\n",
+    }
+
+    expect output(export_all) == export_header
+  })
+}
+
+test "two stray quotes can't hide a plan's positions" with scenarios {
+  with_tool(() => {
+    ingest_row("V1/a,2025-03-04T06:00:00Z,pass,12,90")
+    write_file(
+      "plan.csv",
+      "position,min_torque,max_torque,note\na,11,13,\"long bit\nb,20,25,\nc,20,25,socket 1/2\"\n",
+    )
+    expect run_command("release store plan.csv V1") == CommandResult {
+      exit_code: 2,
+      stderr: "rundown: the plan was refused: line 2: {line_break}\n",
+    }
+
+    expect output("units store") == "V1: not released\n"
+  })
+}
