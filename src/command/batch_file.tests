@@ -1,5 +1,6 @@
 import random
 import unicode
+import ./notes { Note, first_bad_line, noted_file }
 
 const header = "screw,time,result,torque,angle\n"
 
@@ -148,6 +149,21 @@ test "only the five columns that are used decide how a file is read" (
   } else {
     rundown = Rundown { time: Moment.from_seconds(5), outcome: :reject, torque: 1.5, angle: -2 }
     expect entries_in(contents) == Set.of([Entry { screw: "A", rundown }])
+  }
+}
+
+test "each line is a rundown, or the batch is refused at the first that isn't" (
+  heading: Note,
+  below: List<Note>,
+) {
+  all = [heading] + below
+  contents = noted_file(all, each("\n", "\r\n"), at => {
+    if at == 0 { Text(header.trim()) } else { "s{at},2025-03-04T06:00:00Z,reject,8,40" }
+  })
+
+  match first_bad_line(all) {
+    some(line) => expect refusal(contents) is some(reason) and reason.starts_with("line {line}: ")
+    none => expect entries_in(contents).size == below.size
   }
 }
 

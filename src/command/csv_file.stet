@@ -22,6 +22,8 @@ pub fn read_header(edit reader: csv.Reader, columns: [Text]) -> List<Text> {
     every column in columns { result.count(name => name == column) == 1 }
   }
 
+  claim if succeeds { hides_no_row(result) }
+
   names: List<Text> = if reader.next() { reader.row } else { [] }
   if columns.any(column => names.count(name => name == column) > 1) {
     fail csv.ParseError { line: reader.line, kind: :duplicate_column }
@@ -36,7 +38,7 @@ pub fn read_header(edit reader: csv.Reader, columns: [Text]) -> List<Text> {
 
 // Returns false at the end of the file. A row has to have `width` cells.
 pub fn next_row(edit reader: csv.Reader, width: Size) -> Bool {
-  claim if succeeds and result { reader.row.size == width }
+  claim if succeeds and result { reader.row.size == width and hides_no_row(reader.row) }
 
   reader.max_cells = width  // So that a line full of commas can't use up the memory.
   has_row = reader.next() catch csv.ParseError { kind: :too_many_cells, line } {
@@ -48,6 +50,11 @@ pub fn next_row(edit reader: csv.Reader, width: Size) -> Bool {
   }
 
   has_row
+}
+
+// Between two stray quotes, whole lines of the file would be part of one cell.
+spec fn hides_no_row(cells: [Text]) -> Bool {
+  every cell in cells { not cell.has('\n') and not cell.has('\r') }
 }
 
 pub data Row { names: [Text], cells: [Text] }

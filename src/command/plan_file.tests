@@ -1,3 +1,5 @@
+import ./notes { Note, first_bad_line, noted_file }
+
 const header = "position,min_torque,max_torque\n"
 
 // Returns why the file is refused, or none if it isn't.
@@ -38,6 +40,22 @@ test "a bad row is refused with its line" {
   )
 
   expect refusal("{header}hinge,20,25\n{row}\n") == "line 3: {problem.message}"
+}
+
+test "each line is a position, or the plan is refused at the first that isn't" (
+  heading: Note,
+  first: Note,
+  below: List<Note>,
+) {
+  all = [heading, first] + below
+  contents = noted_file(all, each("\n", "\r\n"), at => {
+    if at == 0 { Text(header.trim()) } else { "p{at},11,13" }
+  })
+
+  match first_bad_line(all) {
+    some(line) => expect refusal(contents) is some(reason) and reason.starts_with("line {line}: ")
+    none => expect read(contents).size == below.size + 1
+  }
 }
 
 test "a file that isn't a plan is refused" {
