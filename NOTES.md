@@ -26,6 +26,8 @@
 12. Plans and releases never change what `history`, `rejected` or `export` says.
 13. A unit is never held or recalled for lacking a screw that it was said to be built without.
 14. A run's `--without` changes nothing for the units that the run doesn't release.
+15. Every row of an acknowledged batch is kept, and no row of a batch or a plan can be hidden inside
+    another.
 
 ## Other rules that a user would notice
 - Saving a batch and acknowledging it are two steps. A crash between them leaves that one batch held,
@@ -54,6 +56,7 @@
   names by their bytes.
 - A batch's columns may come in any order, and other columns are ignored. Those may share a name,
   but naming one of the five twice refuses the batch.
+- A line break in a cell is an LF or a CR, even by itself.
 - `ingest` takes batches in order of name. It ignores names that begin with a dot or don't end in
   .csv, so the controller can write under such a name and then rename the file.
 - `ingest` prints a control character in a file's name, or a byte that isn't UTF-8, as U+FFFD. So a

@@ -26,6 +26,8 @@ units against a plan, and shows which of them later need recalling.
 - **A batch** is a .csv file with those five columns, ending in a line break. Times need a zone,
   torque is in newton metres with up to 3 decimals, and angles are in degrees with up to 2. Only a
   loosening may leave out its torque. One bad row refuses the whole batch, but not the others.
+- **A row** has to be on one line. A cell may be quoted, but a line break in any cell refuses the
+  batch, even in the header or an ignored column. The message gives the line where that row begins.
 - **A time** may be at most ten minutes ahead of the station's clock when its batch is read. A row
   with a later one is bad. That's the only check on clocks: one that's behind, or only a little ahead,
   goes unnoticed, and a refused batch is accepted once its times have come, so take a misdated one out

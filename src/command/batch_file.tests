@@ -122,7 +122,7 @@ table Column  | heading: Str | cell: Str              | is_used: Bool {
   torque      | "torque"     | "1.5"                  | true
   angle       | "angle"      | "-2"                   | true
   unit        | "unit"       | "Nm"                   | false
-  quoted_unit | "\"unit\""   | "\"deg,\nrad\""        | false
+  quoted_unit | "\"unit\""   | "\"deg, rad\""         | false
   nameless    | ""           | ""                     | false
   near_miss   | "Angle"      | "7"                    | false
 }

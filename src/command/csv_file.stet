@@ -1,6 +1,8 @@
 // The rules on lines and columns, for any CSV file that a command is given.
 import csv
 
+const line_break = "a cell has a line break in it, which a stray quote can cause"
+
 pub data BadFile { reason: Text }
 
 pub fn bad_line(line: Int, problem: Str) -> BadFile { BadFile { reason: "line {line}: {problem}" } }
@@ -24,7 +26,7 @@ pub fn read_header(edit reader: csv.Reader, columns: [Text]) -> List<Text> {
 
   claim if succeeds { hides_no_row(result) }
 
-  names: List<Text> = if reader.next() { reader.row } else { [] }
+  names: List<Text> = if next_line(edit reader) { reader.row } else { [] }
   if columns.any(column => names.count(name => name == column) > 1) {
     fail csv.ParseError { line: reader.line, kind: :duplicate_column }
   }
@@ -41,12 +43,26 @@ pub fn next_row(edit reader: csv.Reader, width: Size) -> Bool {
   claim if succeeds and result { reader.row.size == width and hides_no_row(reader.row) }
 
   reader.max_cells = width  // So that a line full of commas can't use up the memory.
-  has_row = reader.next() catch csv.ParseError { kind: :too_many_cells, line } {
+  has_row = next_line(edit reader) catch csv.ParseError { kind: :too_many_cells, line } {
     fail csv.ParseError { line, kind: :wrong_cell_count }
   }
 
   if has_row and reader.row.size != width {
     fail csv.ParseError { line: reader.line, kind: :wrong_cell_count }
+  }
+
+  has_row
+}
+
+// Reads a row as `reader.next` does, but refuses one that doesn't end on the line where it begins.
+fn next_line(edit reader: csv.Reader) -> Bool {
+  has_row = reader.next() catch e {
+    if e.line > reader.line { fail bad_line(reader.line, line_break) }
+    fail e
+  }
+
+  if has_row and reader.row.any(cell => cell.has('\n') or cell.has('\r')) {
+    fail bad_line(reader.line, line_break)
   }
 
   has_row
