@@ -1217,3 +1217,15 @@ test "two stray quotes can't hide a plan's positions" with scenarios {
     expect output("units store") == "V1: not released\n"
   })
 }
+
+test "a space beside a slash can't hide a bad screw from its unit" with scenarios {
+  with_tool(() => {
+    row = each("V1 /a,2025-03-04T06:01:00Z,reject,8,40", "V2/ a,2025-03-04T06:01:00Z,pass,99,90")
+    write_file("in/1.csv", "{header}{row}\n")
+    ran = run_command("ingest store in")
+    expect ran.exit_code == 1 and ran.stdout == ""
+    expect ran.stderr.starts_with(
+      "rundown: 1.csv was refused: line 2: the screw has to have a name"
+    )
+  })
+}
