@@ -1,6 +1,7 @@
 import random
 import unicode
 import ./notes { Note, first_bad_line, noted_file }
+import ./plan_file
 
 const header = "screw,time,result,torque,angle\n"
 
@@ -206,6 +207,42 @@ test "no invisible character is accepted anywhere in a name" {
     for name in ["{hidden}", "{hidden}A1", "A{hidden}1", "A1{hidden}"] {
       expect refusal("{header}{name},2027-01-07T06:00:00Z,reject,1,2\n")
         == "line 2: {BadCell.screw.message}"
+    }
+  }
+}
+
+// A name is built from these, so that spaces often land beside a slash.
+table Piece  | text: Str {
+  letter     | "a"
+  slash      | "/"
+  space      | " "
+  no_break   | "\u{a0}"
+  wide_space | "\u{3000}"
+}
+
+// A unit or a position that had a space at its edge would pass for the one without it.
+test "a name is accepted exactly if each of its spaces is inside one of its parts" (
+  first: Piece,
+  rest: List<Piece>,
+) {
+  pieces = [first] + rest
+  is_good = pieces.split_where(piece => piece is :slash).all(part => {
+    part.is_empty() or (part[0] is :letter and part[part.size - 1] is :letter)
+  })
+
+  name = pieces.map(piece => piece.text).join("")
+  expected: Text? = if is_good { none } else { "line 2: {BadCell.screw.message}" }
+  expect refusal("{header}{name},2025-03-04T06:00:00Z,reject,8,40\n") == expected
+
+  plan = "position,min_torque,max_torque\n{name},11,13\n"
+  if is_good { expect plan_file.read(plan).has(name) } else { expect plan_file.read(plan) fails _ }
+}
+
+test "no kind of space is accepted beside any slash" {
+  for space in chars_with("White_Space") {
+    for name in ["V{space}/a", "V/{space}a", "V/a{space}/1", "V/a/{space}1", "V/{space}/1"] {
+      expect refusal("{header}{name},2025-03-04T06:00:00Z,reject,8,40\n") is some(reason)
+        and reason.starts_with("line 2: ")
     }
   }
 }
