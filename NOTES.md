@@ -41,8 +41,9 @@
 - A screw that passed and was then loosened, even at the same instant, is `loose`, and so is one that
   has never been tightened. It isn't listed as rejected.
 - Screws' names are compared exactly. One is refused if it's empty, has any kind of space at either
-  end, or has a control or invisible character, such as a zero-width space or joiner. Such a name
-  that's already in a store is still reported.
+  end or beside a `/`, or has a control or invisible character, such as a zero-width space or joiner.
+  Such a name that's already in a store, as a screw or in a kept plan, is still reported. But its batch
+  is refused if it's sent again.
 - Names that only look alike are different screws, so a rejection under one doesn't show under the
   other. That covers ü written as one character or two, a no-break space inside a name, and a
   Cyrillic А.
@@ -88,8 +89,8 @@
 - A pass outside its limits stays a fault until its screw has been loosened, by a negative angle, and
   then tightened again. A later pass within the limits doesn't clear it. The torque of a rejection or
   a loosening is never compared with the limits, and nor is that of a screw that isn't in the plan.
-- A screw called `VIN7/` is one of VIN7's, which no plan can name. One called `VIN7 /hinge` isn't:
-  `units` lists its unit with the space, and `release` refuses that name.
+- A screw called `VIN7/` is one of VIN7's, which no plan can name. One that an earlier build kept as
+  `VIN7 /hinge` isn't: `units` lists its unit with the space, and `release` refuses that name.
 - A unit with no rundowns is held, with every planned screw missing that wasn't skipped. One that's
   named twice in a run is answered twice.
 - Nothing is kept of a unit's being held. So one that's held under a new plan, or another `--without`,

@@ -50,7 +50,8 @@ units against a plan, and shows which of them later need recalling.
 
 ### Releasing units
 In `VIN7/door/1`, the unit is `VIN7` and the position is `door/1`. A screw with no `/`, or nothing
-before it, has no unit.
+before it, has no unit. A screw's name or a plan's position is bad if it has any kind of space at
+either end, or directly before or after a `/`.
 
     cat > plan.csv <<END
     position,min_torque,max_torque

@@ -4,6 +4,9 @@ import server/scenarios {
   CommandResult, check_all_or_nothing, check_concurrent, power_loss, read_file, read_file_bytes,
   start_command, run_command, set_disk_fault, write_file,
 }
+import rules/fault { Limits }
+import rules/histories { Entry }
+import rules/rundown { Outcome, Rundown }
 
 const header = "screw,time,result,torque,angle\n"
 
@@ -817,14 +820,46 @@ test "a unit that's held under a new plan keeps its release and its old plan" wi
   })
 }
 
+// Keeps a rundown under a name that only an earlier build's `ingest` would accept.
+fn keep_unchecked(screw: Screw, outcome: Outcome) {
+  scenarios.main_host().run_function(() => {
+    var engine = journal.open("store"), batch = journal.Batch.new()
+    batch.add(Entry {
+      screw,
+      rundown: Rundown { time: Moment.epoch(), outcome, torque: 1, angle: 2 },
+    })
+
+    _ = engine.commit(batch)
+    engine.update_tally()
+  })
+}
+
 test "a unit is listed even if its name can't be released" with scenarios {
   with_tool(() => {
     expect output("units store") == ""
-    rows = ["é/a", "V /a", "V/", "v/a"].map(name => "{name},2025-03-04T06:00:00Z,pass,1,2\n")
+    rows = ["é/a", "V/", "v/a"].map(name => "{name},2025-03-04T06:00:00Z,pass,1,2\n")
     write_file("in/1.csv", header + rows.join(""))
     _ = output("ingest store in")
+    keep_unchecked("V /a", :pass)
     expect output("units store")
       == ["V", "V ", "v", "é"].map(unit => "{unit}: not released\n").join("")
+  })
+}
+
+test "a stored screw or plan with a space beside a slash is still reported" with scenarios {
+  with_tool(() => {
+    keep_unchecked("V/door /1", :pass)
+    scenarios.main_host().run_function(() => {
+      limits = Map<Screw, Limits>.of_pairs([("door /1", Limits { min: 0, max: 5 })])
+      var engine = journal.open("store")
+      engine.release("V", units.Plan.of(limits) else panic("it has a position"), Set())
+    })
+
+    expect output("units store") == "V: released\n"
+    keep_unchecked("V/door /1", :reject)
+    expect output("units store") == "V: recall\n  V/door /1: rejected\n"
+    expect output("rejected store") == "V/door /1\n"
+    expect output("history store 'V/door /1'").starts_with("V/door /1: rejected\n")
   })
 }
 

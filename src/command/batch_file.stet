@@ -71,7 +71,7 @@ fn read_rows(edit batch: Batch, text: Str, now: Moment) {
 }
 
 table BadCell | message: Str {
-  screw       | "the screw has to have a name, with no hidden characters and no space around it"
+  screw       | "the screw has to have a name, with no hidden characters and no space around it or beside a /"
   time        | "the time has to be like 2027-01-07T06:00:00Z, with its zone"
   future      | "the time is more than ten minutes in the future, by the station's clock"
   outcome     | "the result has to be pass, reject or loosen"

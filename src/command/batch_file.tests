@@ -183,7 +183,12 @@ fn chars_with(property: Str) -> Set<Char> {
 
 fn hides_something(name: Str) -> Bool {
   chars = name.char_list()
-  chars[0].is_space() or chars[chars.size - 1].is_space() or chars.any(c => invisible.has(c))
+  for at, c in chars {
+    is_at_edge = at == 0 or at == chars.size - 1 or chars[at - 1] == '/' or chars[at + 1] == '/'
+    if invisible.has(c) or (c.is_space() and is_at_edge) { return true }
+  }
+
+  false
 }
 
 fn check_read_back(sent: [Entry]) {

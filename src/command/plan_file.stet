@@ -62,7 +62,7 @@ data Planned { position: Screw, limits: Limits }
 spec fn was_read(planned: Planned) -> Bool { read_row returned planned }
 
 table BadRow | message: Str {
-  position   | "the position has to have a name, with no hidden characters and no space around it"
+  position   | "the position has to have a name, with no hidden characters and no space around it or beside a /"
   repeated   | "an earlier row has the same position"
   torque     | "each torque has to be a number in range, with at most 3 decimals"
   reversed   | "the minimum is above the maximum"

@@ -12,10 +12,11 @@ pub fn is_screw_name(name: Str) -> Bool {
   not name.is_empty() and name.trim() == name and not name.chars.any(c => c.is_unsafe_to_print())
 }
 
-// Such a name would pass for another, so it's refused wherever one is read. `Screw` can't rule it
-// out, since a store may hold some.
+// Such a name, or its unit or position, would pass for another, so it's refused wherever one is
+// read. `Screw` can't rule it out, since a store may hold some.
 pub fn is_deceptive(name: Str) -> Bool {
-  unicode.trim(name).size != name.size or name.chars.any(c => unicode.is_default_ignorable(c))
+  name.split('/').any(part => unicode.trim(part).size != part.size)
+    or name.chars.any(c => unicode.is_default_ignorable(c))
 }
 
 pub data Entry { screw: Screw, rundown: Rundown }
