@@ -1264,3 +1264,10 @@ test "a space beside a slash can't hide a bad screw from its unit" with scenario
     )
   })
 }
+
+test "a store's path may end in a slash and a dot" with scenarios {
+  with_tool(() => {
+    _ = output("ingest store early")
+    expect output("rejected store/.") == "A\nB\n"
+  })
+}
