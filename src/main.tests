@@ -1271,3 +1271,18 @@ test "a store's path may end in a slash and a dot" with scenarios {
     expect output("rejected store/.") == "A\nB\n"
   })
 }
+
+test "every command finds the store, however its path is spelled" with scenarios {
+  store = each("", "./") + "store" + each("", "/", "/.", "/./", "//.", "/./.")
+  with_no_store(() => {
+    write_file("in/1.csv", assembled)
+    write_plan()
+    expect run_command("ingest {store} in").stdout == "acknowledged 1.csv: 20 new, 0 already held\n"
+    expect output("release {store} plan.csv V1") == "V1: released\n"
+    for report in ["history store V1/hinge", "rejected store", export_all, "units store"] {
+      expect output(report.replace("store", store)) == output(report)
+    }
+
+    expect output("units store").starts_with("V1: released\n")
+  })
+}
