@@ -62,28 +62,33 @@ ShiftOptions is cli.Cli { from as "--from TIME", to as "--to TIME" }
 
 fn run(command: Command) -> u8 {
   match command {
-    :ingest(store, inbox) => if not ingest.run(store.path(), inbox.path()) { return 1 }
+    :ingest(store, inbox) => if not ingest.run(folder(store), inbox.path()) { return 1 }
     :history(store, screw) => {
-      text = reports.history(journal.read(store.path()).histories, screw)
+      text = reports.history(journal.read(folder(store)).histories, screw)
         else return report(1, "there are no rundowns for {screw}")
       io.write_stdout(text)
     }
-    :rejected(store) => io.write_stdout(reports.rejected(journal.read(store.path()).histories))
+    :rejected(store) => io.write_stdout(reports.rejected(journal.read(folder(store)).histories))
     :export(store, options) => {
       shift = Shift { start: options.from.moment(), end: options.to.moment() }
-      io.write_stdout(reports.export(journal.read(store.path()).histories, shift))
+      io.write_stdout(reports.export(journal.read(folder(store)).histories, shift))
     }
     :release(store, plan, names, options) => {
       without = options.without.map(position => position.text())
-      if not release.run(store.path(), plan.path(), names, without) { return 1 }
+      if not release.run(folder(store), plan.path(), names, without) { return 1 }
     }
     :units(store) => {
-      held = journal.read(store.path())
+      held = journal.read(folder(store))
       io.write_stdout(reports.standings(held.histories, held.releases))
     }
   }
 
   0
+}
+
+// Nothing can be added to a Path that ends in "/.", but a Path made from "store/./" is "store/".
+fn folder(store: cli.File) -> Path {
+  if store.text().ends_with("/.") { "{store.setting()}/" } else { store.path() }
 }
 
 fn report(exit_code: u8, message: Str) -> u8 {
