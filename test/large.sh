@@ -77,3 +77,15 @@ expect_equal 'long history' "$(count_held one)" 200000
 
 # That batch was large enough for one checkpoint, which moves the log to its other file.
 [ "$(wc -c < one/rundowns.1)" -gt "$(wc -c < one/rundowns.0)" ] || { echo 'ingest made no checkpoint'; exit 1; }
+
+# README.md's rescue works on a store of one large batch, whose log has lost its end.
+mkdir whole
+{ echo screw,time,result,torque,angle; seq -f 'V%.0f/a,2025-03-04T06:00:00Z,pass,12,90' 150000; } > whole/1.csv
+for lost in 100 100000; do
+  "$PROGRAM" ingest "cut$lost" whole > acknowledged 2> err
+  truncate -s "-$lost" "$(ls -S "cut$lost"/rundowns.? | head -n 1)"
+  echo 0 > "cut$lost/tally"
+  "$PROGRAM" rejected "cut$lost"
+  "$PROGRAM" ingest "cut$lost" whole > acknowledged 2> err
+  expect_equal 'held after a rescue' "$(count_held "cut$lost")" 150000
+done
