@@ -5,6 +5,7 @@ import io
 import printf
 import journal/journal { Batch, Journal, Receipt }
 import rules/histories { Entry }
+import server/wal
 import ./batch_file
 import ./csv_file { BadFile }
 
@@ -59,6 +60,11 @@ pub fn run(store: Path, inbox: Path) -> Bool {
 
   claim if succeeds {
     after Journal.commit returned _ { Journal.update_tally returned _ }
+  }
+
+  // A cut in a checkpoint can't be rescued, so a run that succeeds never ends with one.
+  claim if succeeds {
+    after wal.BlockingLog.checkpoint_if_due returned _ { wal.BlockingLog.append returned _ }
   }
 
   names = io.list_names(inbox).filter(name => is_batch_name(name))

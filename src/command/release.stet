@@ -5,6 +5,7 @@ import io
 import journal/journal { Journal }
 import rules/histories { Screw }
 import rules/units { Finding, Index, Plan, Skipped, Unit }
+import server/wal
 import ./plan_file
 import ./reports
 
@@ -65,6 +66,11 @@ pub fn run(store: Path, file: Path, names: [Name], without: [Text]) -> Bool {
 
   claim if succeeds {
     after Journal.release returned _ { Journal.checkpoint_if_due called }
+  }
+
+  // A cut in a checkpoint can't be rescued, so a run that succeeds never ends with one.
+  claim if succeeds {
+    after wal.BlockingLog.checkpoint_if_due returned _ { wal.BlockingLog.append returned _ }
   }
 
   plan = read_plan(file)

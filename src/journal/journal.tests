@@ -244,6 +244,28 @@ test "a log that's cut short or has a wrong byte is damaged" {
   expect_damage()
 }
 
+test "once the tally is reset, a cut log either opens with whole batches or says what to do" {
+  has_checkpoint = each(false, true)
+  file = fill_store(has_checkpoint)
+  var saved = copy Fs.files.get(file) else panic("the log is in this file")
+  last_record = bytes.encode(Record { entries: overlapping_batches()[1][1..] })
+  start = saved.find_bytes(last_record) else panic("it was appended")
+  size = each(0..start + last_record.size)
+  saved.truncate(size)
+  Fs.write_file(file, saved)
+  io.save("store/tally", "0\n")
+
+  _ = read("store") catch error.Error(e) {
+    expect size < start
+    expect e.operator_message().ends_with("restore a copy, or ingest the batches into a new store")
+    return expect_damage()
+  }
+
+  expect stored() == first_batches(1) or (size < start and stored().is_empty())
+  for entries in overlapping_batches() { _ = keep(entries) }
+  expect stored() == first_batches(3)
+}
+
 test "opening a damaged store keeps what's left of its last batch" {
   _ = keep(List.filled_by(500, second => entry("a", second)))
   var saved = io.read("store/rundowns.0")
