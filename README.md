@@ -33,7 +33,9 @@ units against a plan, and shows which of them later need recalling.
   goes unnoticed, and a refused batch is accepted once its times have come, so take a misdated one out
   of the inbox. Rundowns that are already in a store count whatever their times are.
 - **`ingest`** never changes the inbox, and is safe to run again at any time. You can delete a
-  complete batch once its `acknowledged` line has been printed.
+  complete batch once its `acknowledged` line has been printed. **But keep the batches, or a copy of
+  the store, somewhere else.** Only they can put back what a damaged store has lost, and some cuts in
+  its log lose the whole store, as "Rescuing a store" explains.
 - **A verdict** is `rejected` while any rejection is still open. Otherwise it's `passed`, or `loose`
   if the screw hasn't been tightened since it was last loosened.
 - **`export`** prints CSV, with the rundowns from `--from` up to but not including `--to`. Each row
@@ -44,9 +46,6 @@ units against a plan, and shows which of them later need recalling.
   `tally` counts every rundown that was acknowledged and every release that was printed, and a log
   without that file is damaged too. No command changes a damaged store. Copy a store between runs of
   `ingest` and `release`.
-  If you have no good copy, `echo 0 > store/tally` accepts a log that has lost its end. Its verdicts
-  may then be wrong until you've ingested the lost batches again. A unit whose release was lost shows
-  as `not released`, or goes by an earlier plan, until you release it again.
 
 ### Releasing units
 In `VIN7/door/1`, the unit is `VIN7` and the position is `door/1`. A screw with no `/`, or nothing
@@ -83,8 +82,24 @@ either end, or directly before or after a `/`.
   a released unit that now has faults under its kept plan and what that release skipped. They follow
   it, until rework clears them.
 
+### Rescuing a store
+If you have no good copy, `echo 0 > store/tally` accepts a log that has lost its end. The store opens
+without the batches and releases that the cut reached, each of which is lost whole. Its verdicts may
+then be wrong until you've ingested those batches again. A unit whose release was lost shows as
+`not released`, or goes by an earlier plan, until you release it again.
+
+**A cut can't be rescued if it reaches the log's first line, or the part that was last rewritten.**
+Every command then exits with 2, and says to restore a copy or ingest the batches into a new store,
+where the units have to be released again. All that the log holds is rewritten at these times:
+- Just before a new batch or release is saved, if the log has grown by 4 MiB since it was last
+  rewritten, and has at least doubled. So in a larger store, half of the log or more is usually past
+  rescue, but a cut within the latest batch or release isn't. Earlier builds did this just after saving,
+  so in their stores it may be.
+- When `ingest` or `release` recovers from a crash, a failed write or an earlier cut. Until something
+  new is saved, no cut can then be rescued, so that's a good time to copy the store.
+
 ### Size
-Each command loads the whole store. A million rundowns take about 60 MB of disk, 120 to 230 MB of
+Each command loads the whole store. A million rundowns take up to about 60 MB of disk, 120 to 300 MB of
 memory and under a second to load. `ingest` and `release` load it twice, to look for damage before they
 change anything. At that size, releasing 500 units of 100 screws takes about two seconds, on a disk
 that syncs quickly, and `units` about one. Each release has its own copy of its plan, so 10,000 of
@@ -126,7 +141,8 @@ The proofs cover the rules below, but these jobs around them are only tested:
   from a crash. It's one line, with no control characters, whatever the file is called. That it names
   the right file and counts is only tested.
 - A checkpoint is given exactly the rundowns in memory and each unit's latest release. One is asked
-  for, if it's due, after each batch or release that's saved.
+  for, if it's due, before each batch or release that's added to the log, and a run that succeeds
+  always adds a record after it.
 - Loading a record adds exactly its rundowns and its release. One that can't be read is refused.
 
 **Reports**
@@ -180,6 +196,7 @@ Besides the jobs named above:
   even those that skip nothing.
 - That a store is reported as damaged, and is left as it was, if its log is cut short or changed at
   any byte of its records, or if it has lost some of its files.
+- That a cut log, once its tally is reset, either opens with whole batches or says what to do.
 - That the store's files keep their owner, group and mode.
 - That commands which overlap take turns.
 - The reports and `release` from end to end, which are compared line by line with a plain model.

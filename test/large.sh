@@ -75,7 +75,12 @@ awk 'BEGIN {
 expect_equal 'total' "$("$PROGRAM" history one X | tail -n 1)" 'total angle: 18000000000000000000000.00 deg'
 expect_equal 'long history' "$(count_held one)" 200000
 
-# That batch was large enough for one checkpoint, which moves the log to its other file.
+# That batch was large enough for one checkpoint, which moves the log to its other file. It's made
+# ahead of the next batch that adds anything.
+"$PROGRAM" ingest one long > acknowledged
+[ "$(wc -c < one/rundowns.1)" -lt "$(wc -c < one/rundowns.0)" ] || { echo 'a repeat made a checkpoint'; exit 1; }
+printf 'screw,time,result,torque,angle\nY,2025-03-04T06:00:00Z,pass,1,2\n' > long/2.csv
+"$PROGRAM" ingest one long > acknowledged
 [ "$(wc -c < one/rundowns.1)" -gt "$(wc -c < one/rundowns.0)" ] || { echo 'ingest made no checkpoint'; exit 1; }
 
 # README.md's rescue works on a store of one large batch, whose log has lost its end.
@@ -89,3 +94,15 @@ for lost in 100 100000; do
   "$PROGRAM" ingest "cut$lost" whole > acknowledged 2> err
   expect_equal 'held after a rescue' "$(count_held "cut$lost")" 150000
 done
+
+# A cut that reaches into a checkpoint is refused, with what to do, and the store is left as it was.
+truncate -s 100000 one/rundowns.1
+echo 0 > one/tally
+cp -R one found
+for command in 'history one X' 'ingest one long'; do
+  code=0
+  "$PROGRAM" $command > out 2> err || code=$?
+  expect_equal "the exit code of $command" "$code" 2
+  grep -q 'damaged: .* restore a copy, or ingest the batches into a new store$' err || { cat err; exit 1; }
+done
+diff -r one found

@@ -52,12 +52,8 @@ pub fn run(store: Path, inbox: Path) -> Bool {
     after read_batch returned _ { Journal.commit returned _ }
   }
 
-  // Each commit is acknowledged, and is then followed by a chance to shrink the log.
+  // Each commit is acknowledged.
   claim if succeeds { acknowledge.calls.size == Journal.commit.calls.size }
-  claim if succeeds {
-    after Journal.commit returned _ { Journal.checkpoint_if_due called }
-  }
-
   claim if succeeds {
     after Journal.commit returned _ { Journal.update_tally returned _ }
   }
@@ -83,7 +79,6 @@ pub fn run(store: Path, inbox: Path) -> Bool {
     receipt = engine.commit(batch)
     engine.update_tally()
     acknowledge(shown_name, receipt)
-    engine.checkpoint_if_due()
   }
 
   engine.update_tally()  // Even with no batches, since a crash may have left the tally behind.

@@ -64,10 +64,6 @@ pub fn run(store: Path, file: Path, names: [Name], without: [Text]) -> Bool {
   claim before Journal.release(_, _, _, _) { Journal.release.calls.size == confirm.calls.size }
   claim if succeeds { Journal.release.calls.size == confirm.calls.size }
 
-  claim if succeeds {
-    after Journal.release returned _ { Journal.checkpoint_if_due called }
-  }
-
   // A cut in a checkpoint can't be rescued, so a run that succeeds never ends with one.
   claim if succeeds {
     after wal.BlockingLog.checkpoint_if_due returned _ { wal.BlockingLog.append returned _ }
@@ -92,7 +88,6 @@ pub fn run(store: Path, file: Path, names: [Name], without: [Text]) -> Bool {
     engine.release(unit, plan, skipped)
     engine.update_tally()
     confirm(unit)
-    engine.checkpoint_if_due()
   }
 
   is_all_released

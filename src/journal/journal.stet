@@ -160,7 +160,14 @@ fn load(folder: Path) -> Contents? {
     claim last replay(_, saved) returned result and saved == record
 
     replay(edit held, record)
-  }) catch error.Error { cause: :missing, .. } {
+  }) catch error.Error(e) {
+    if e.cause is :damaged {
+      fail tally.damaged(
+        "its log can't be read, so restore a copy, or ingest the batches into a new store"
+      )
+    }
+
+    if e.cause is not :missing { fail e }
     if tallied != Tally {} or not is_log_blank(folder) {
       fail tally.damaged("a file of its log is missing")
     }
@@ -269,6 +276,9 @@ pub fn Journal.commit(edit self, take batch: Batch) -> Receipt {
   // Nor is a repeat, until the log has confirmed what it recovered.
   claim if succeeds { last wal.BlockingLog.repair returned true }
 
+  // The log has a chance to shrink whenever it's added to.
+  claim before wal.BlockingLog.append(_, _) { Journal.checkpoint_if_due called }
+
   // Only the log can make a commit fail.
   claim if fails {
     wal.BlockingLog.repair returned false or wal.BlockingLog.append failed _
@@ -286,7 +296,7 @@ pub fn Journal.commit(edit self, take batch: Batch) -> Receipt {
   repair(edit @log)
 
   record = Record { entries: entries.keys().filter(entry => not @held.histories.has(entry)) }
-  if not record.entries.is_empty() { @log.append(bytes.encode(record)) }
+  if not record.entries.is_empty() { @append(record) }
   @held.histories.add_all(record.entries)
   Receipt { added: record.entries.size, repeated: size - record.entries.size }
 }
@@ -314,9 +324,12 @@ pub fn Journal.release(edit self, unit: Unit, plan: Plan, skipped: Skipped) {
   claim wal.BlockingLog.append.calls.size <= 1
   claim if succeeds { wal.BlockingLog.append returned _ }
 
+  // The log has a chance to shrink whenever it's added to.
+  claim before wal.BlockingLog.append(_, _) { Journal.checkpoint_if_due called }
+
   repair(edit @log)
   release = Release { unit, plan, skipped, times: @held.releases.times(unit) + 1 }
-  @log.append(bytes.encode(Record { entries: [], release }))
+  @append(Record { entries: [], release })
   @held.releases.put(release)
 }
 
@@ -340,9 +353,16 @@ fn repair(edit log: wal.BlockingLog) {
   }
 }
 
+// A log that has lost its end can only be read if its checkpoint is whole. So a checkpoint waits
+// for the next record, and never swallows the latest one.
+fn Journal.append(edit self, record: Record) {
+  @checkpoint_if_due()
+  @log.append(bytes.encode(record))
+}
+
 // Rewrites the log as every screw's history and every unit's latest release, if it has grown
 // enough. If that fails, the old log stays in use.
-pub fn Journal.checkpoint_if_due(edit self) {
+fn Journal.checkpoint_if_due(edit self) {
   claim wal.BlockingLog.checkpoint_if_due called
   claim identical(@held, old @held)
   claim before dump(dumped, _) { identical(dumped, old @held.histories) }

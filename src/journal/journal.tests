@@ -77,7 +77,6 @@ fn commit_with_checkpoints() {
   for number, entries in overlapping_batches() {
     _ = journal.commit(batch_of(entries))
     Log.line("acknowledged {number}")
-    journal.checkpoint_if_due()
   }
 
   journal.update_tally()
@@ -142,8 +141,8 @@ test "a checkpoint keeps every kind of rundown" (earlier: List<Entry>, later: Li
   first = Set.of(every_kind() + earlier).keys()
   {
     var journal = open("store")
-    journal.log.set_checkpoint_size(1)
     _ = journal.commit(batch_of(first))
+    journal.log.set_checkpoint_size(1)
     expect has_record(first)
     journal.checkpoint_if_due()
     expect not has_record(first)
@@ -209,8 +208,8 @@ test "a batch that's sent again after a kill is only acknowledged once it's safe
 fn fill_store(has_checkpoint: Bool) -> Text {
   {
     var journal = open("store")
-    if has_checkpoint { journal.log.set_checkpoint_size(1) }
     _ = journal.commit(batch_of(overlapping_batches()[0]))
+    if has_checkpoint { journal.log.set_checkpoint_size(1) }
     journal.checkpoint_if_due()
   }
 
@@ -359,8 +358,8 @@ test "a log that never had a tally is damaged, whatever it holds" {
 test "a checkpoint from an earlier version, which begins with an empty record, still opens" {
   {
     var journal = open("store")
-    journal.log.set_checkpoint_size(1)
     _ = journal.commit(batch_of(overlapping_batches()[0]))
+    journal.log.set_checkpoint_size(1)
     journal.update_tally()
     journal.log.checkpoint_if_due(put => {
       put_record(Record { entries: [] }, put)
@@ -468,13 +467,12 @@ fn three_releases() -> List<(Unit, Torque, Screw)> {
 // Commits a batch, makes the releases in turn with checkpoints between them, and logs each one.
 fn release_with_checkpoints() {
   var journal = open("store")
-  journal.log.set_checkpoint_size(1)
   _ = journal.commit(batch_of(overlapping_batches()[0]))
   for number, (unit, highest, position) in three_releases() {
     journal.release(unit, plan_up_to(highest), Set.of([position]))
     journal.update_tally()
     Log.line("acknowledged {number}")
-    journal.checkpoint_if_due()
+    journal.log.set_checkpoint_size(1)  // Only now, so that the first checkpoint has a release.
   }
 }
 
@@ -490,8 +488,8 @@ test "a checkpoint keeps each unit's latest plan, and still counts the others" {
   entries = List.filled_by(100, second => entry("a", second + 2))
   {
     var journal = open("store")
-    journal.log.set_checkpoint_size(1)
     _ = journal.commit(batch_of(entries))
+    journal.log.set_checkpoint_size(1)
     journal.checkpoint_if_due()
   }
 
