@@ -1286,3 +1286,42 @@ test "every command finds the store, however its path is spelled" with scenarios
     expect output("units store").starts_with("V1: released\n")
   })
 }
+
+const v1_rejection = "{header}V1/hinge,2025-03-04T07:00:00Z,reject,8,40\n"
+
+// Runs the scene while the store is held, as it is by a slow report.
+fn during_a_report<R>(scene: fn() -> R) -> R {
+  scenarios.main_host().run_function(() => {
+    _lock = io.lock("store/", shared: true)
+    scene()
+  })
+}
+
+// Starts a command, and gives it a second to begin waiting.
+fn line_up(arguments: Str) -> scenarios.HostProcess {
+  process = start_command(arguments)
+  scenarios.wait(1s)
+  process
+}
+
+fn outcome(process: scenarios.HostProcess) -> CommandResult {
+  exit_code = process.wait_for_exit(1m) else panic("it never had its turn")
+  CommandResult { exit_code, stdout: process.stdout(), stderr: process.stderr() }
+}
+
+test "neither a report nor a release overtakes a waiting ingest" with scenarios {
+  with_units(() => {
+    write_file("late/2.csv", v1_rejection)
+    (ingesting, asking, releasing) = during_a_report(
+      () => (
+        line_up("ingest store late"),
+        line_up("history store V1/hinge"),
+        line_up("release store plan.csv V1"),
+      )
+    )
+
+    expect outcome(ingesting).stdout == "acknowledged 2.csv: 1 new, 0 already held\n"
+    expect outcome(asking).stdout.starts_with("V1/hinge: rejected\n")
+    expect outcome(releasing).stdout == "V1: held\n  V1/hinge: rejected\n"
+  })
+}
