@@ -1325,3 +1325,90 @@ test "neither a report nor a release overtakes a waiting ingest" with scenarios 
     expect outcome(releasing).stdout == "V1: held\n  V1/hinge: rejected\n"
   })
 }
+
+type Job = ingest | release | report
+type Queue = List<(Job, Bool)> where it.size <= 6
+
+// Each ingest adds a fault to V1, and each release lets one more unit go. So what a release or a
+// report prints shows just which commands went before it.
+fn Job.arguments(self, store: Str, number: Int) -> Text {
+  match self {
+    :ingest => "ingest {store} in{number}"
+    :release => "release {store} plan.csv V1 U{number}"
+    :report => "units {store}"
+  }
+}
+
+fn check_order(queue: [(Job, Bool)]) {
+  with_no_store(() => {
+    write_file("plan.csv", "{plan_header}a,11,13\n")
+    var passes = "{header}V1/a,2025-03-04T06:00:00Z,pass,12,90\n"
+    for number in 0..queue.size {
+      passes.add("U{number}/a,2025-03-04T06:00:00Z,pass,12,90\n")
+      write_file("in{number}/1.csv", "{header}V1/{number},2025-03-04T07:00:00Z,reject,8,40\n")
+    }
+
+    write_file("in/1.csv", passes)
+    for store in ["store", "twin"] {
+      expect run_command("ingest {store} in").exit_code == 0
+      expect output("release {store} plan.csv V1") == "V1: released\n"
+    }
+
+    processes = during_a_report(() => {
+      var started = List<scenarios.HostProcess>()
+      for number, (job, _) in queue { started.push(line_up(job.arguments("store", number))) }
+      for number, (_, is_killed) in queue {
+        if is_killed { started[number].signal(:kill) }
+      }
+
+      scenarios.wait(1s)
+      started
+    })
+
+    for number, (job, is_killed) in queue {
+      if is_killed { continue }
+      expect outcome(processes[number]) == run_command(job.arguments("twin", number))
+    }
+
+    expect output("units store") == output("units twin")
+  })
+}
+
+test "commands that wait go in the order they came, whichever are killed" (queue: Queue)
+    with scenarios {
+  check_order(queue)
+}
+
+test "a later command goes after all of the ingests and releases that are waiting" with scenarios {
+  jobs = [each(Job.ingest, Job.release), each(Job.ingest, Job.release), each(Job.all), Job.report]
+  check_order(jobs.map(job => (job, false)))
+}
+
+test "reports run side by side, even after a waiting command was killed" with scenarios {
+  with_units(() => {
+    expected = output("units store")
+    found = store_files()
+    during_a_report(() => {
+      expect output("units store") == expected
+
+      waiting = line_up(each("ingest store early", "release store plan.csv V1"))
+      behind = [line_up("units store"), line_up("units store")]
+      expect behind.all(process => process.exit_code() is none)
+
+      waiting.signal(:kill)
+      for process in behind {
+        expect outcome(process) == CommandResult { stdout: expected }
+      }
+    })
+
+    expect store_files() == found
+  })
+}
+
+test "a report waits even for the ingest that makes the store" with scenarios {
+  with_no_store(() => {
+    write_file("store/readme", "")
+    (_, asking) = during_a_report(() => (line_up("ingest store early"), line_up("rejected store")))
+    expect outcome(asking) == CommandResult { stdout: "A\nB\n" }
+  })
+}
