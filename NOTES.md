@@ -28,6 +28,8 @@
 14. A run's `--without` changes nothing for the units that the run doesn't release.
 15. Every row of an acknowledged batch is kept, and no row of a batch or a plan can be hidden inside
     another.
+16. No unit is released ahead of a rejection for it whose `ingest` was already waiting, a second or
+    more before the `release` began.
 
 ## Other rules that a user would notice
 - Saving a batch and acknowledging it are two steps. A crash between them leaves that one batch held,
@@ -69,6 +71,10 @@
   may have been kept whole without being acknowledged.
 - A command waits while an `ingest` or a `release` is using the store, and those wait for their output
   to be read. So a script that asks about the store as it reads a long run's lines can hang.
+- Every kind of command keeps its place among those that wait, so later ingests can't keep a report
+  out either. `release` takes its place once it has read its plan. A waiting command that's only
+  suspended, as by Ctrl-Z, holds up those behind it. After ten seconds, a command says on standard
+  error that it's waiting.
 - Only `ingest` makes a store. Asking about one that's missing or damaged is an error, and so is
   a `release` there, or an `ingest` into a damaged one.
 - A store is damaged if it has fewer rundowns or releases than when it last printed `acknowledged` or

@@ -40,6 +40,11 @@ units against a plan, and shows which of them later need recalling.
   if the screw hasn't been tightened since it was last loosened.
 - **`export`** prints CSV, with the rundowns from `--from` up to but not including `--to`. Each row
   has its screw's current verdict, and says whether a rejection is `open` or `superseded`.
+- **Commands take turns,** in the order that they began to wait. So a report or a `release` that
+  starts a second or more after an `ingest` began to wait goes after it, and later reports can't keep
+  either of those out. Reports run side by side, and need only read the store. A waiting command that's
+  killed holds up nobody. The order relies on Linux's locks, and on every command being of this build
+  or a later one.
 - **The exit code** is 1 for a refused batch, an unknown screw or a held unit, and 2 for any other
   failure.
 - **A damaged store,** such as an unfinished copy, gives no verdicts. It's noticed because its file
@@ -198,7 +203,7 @@ Besides the jobs named above:
   any byte of its records, or if it has lost some of its files.
 - That a cut log, once its tally is reset, either opens with whole batches or says what to do.
 - That the store's files keep their owner, group and mode.
-- That commands which overlap take turns.
+- That commands which overlap take turns, in the order they came, even if some are killed.
 - The reports and `release` from end to end, which are compared line by line with a plain model.
 
 ## The code

@@ -8,6 +8,7 @@ import command/ingest
 import command/release
 import command/reports
 import journal/journal
+import journal/turns
 import rules/histories { Screw, Shift }
 import rules/units
 import server/wal
@@ -20,6 +21,9 @@ claim never uses wal.BlockingLog.append except [
 ]
 
 claim never uses wal.BlockingLog.checkpoint_if_due except [journal.Journal.checkpoint_if_due]
+
+// No command can take the store's lock without joining the queue for it.
+claim never uses io.lock except [turns.wait]
 
 // Nothing is added whose time is more than ten minutes ahead of the station's clock.
 claim before journal.Journal.commit(_, batch) {

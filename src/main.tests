@@ -1405,6 +1405,20 @@ test "reports run side by side, even after a waiting command was killed" with sc
   })
 }
 
+test "a command that has waited ten seconds behind another says so, once" with scenarios {
+  with_tool(() => {
+    asking = during_a_report(() => {
+      _ = line_up("ingest store idle")
+      behind = line_up("rejected store")
+      expect behind.stderr() == ""
+      scenarios.wait(30s)
+      behind
+    })
+
+    expect outcome(asking).stderr == "waiting for store, behind commands that came earlier\n"
+  })
+}
+
 test "a report waits even for the ingest that makes the store" with scenarios {
   with_no_store(() => {
     write_file("store/readme", "")

@@ -10,6 +10,7 @@ import rules/releases { Release, Releases }
 import rules/units { Plan, Skipped, Unit }
 import server/wal
 import ./tally { Tally }
+import ./turns
 
 const log_name = "rundowns"
 const log_files: List<Text> = ["{log_name}.0", "{log_name}.1"]
@@ -60,8 +61,8 @@ pub unique type Journal {
   lock: io.Lock,
 }
 
-// Opens the folder for writing, once no other run is using it, and recovers from any crash. The
-// folder is made if it's missing.
+// Opens the folder for writing, once the runs before it have finished, and recovers from any crash.
+// The folder is made if it's missing.
 pub fn open(folder: Path) -> Journal {
   // Nothing is written until the store has been found to be whole, or not to be there at all.
   claim before tally.save(_, _) { last load returned none }
@@ -77,7 +78,7 @@ pub fn open(folder: Path) -> Journal {
   }
 
   io.make_folders(folder)
-  lock = io.lock("{folder}/")
+  lock = turns.wait(folder)
 
   // Opening the log removes a broken last record, so any damage has to be found before that. A new
   // store's tally is saved even if it's there already, since a killed run may not have synced it.
@@ -99,12 +100,12 @@ pub fn open_existing(folder: Path) -> Journal {
     last load returned some(_) and last tally.read returned some(_)
   }
 
-  claim never uses files except [files.read, io.lock, wal.open_blocking]
+  claim never uses files except [files.read, io.lock, Disk.lock, wal.open_blocking]
   claim if succeeds {
     last check_tally(_, checked) returned _ and identical(checked, result.held)
   }
 
-  lock = io.lock("{folder}/")
+  lock = turns.wait(folder)
 
   // Opening a blank log writes its first lines, which would be to finish making the store.
   if load(folder) is none or is_log_blank(folder) { fail no_store() }
@@ -123,8 +124,8 @@ fn open_log(folder: Path, take lock: io.Lock) -> Journal {
   Journal { folder, tallied, log, held, lock }
 }
 
-// Returns what the folder holds, without changing it. It waits for a writer to finish, so that it
-// can't see a batch that's then taken back.
+// Returns what the folder holds, without changing it. It waits for the writers that came before it,
+// so that it can't miss their batches, or see one that's then taken back.
 pub fn read(folder: Path) -> Contents {
   claim if succeeds {
     last check_tally(_, checked) returned _ and identical(checked, result)
@@ -133,7 +134,9 @@ pub fn read(folder: Path) -> Contents {
   // Only a tally can vouch that nothing is missing.
   claim if succeeds { last tally.read returned some(_) }
 
-  _lock = io.lock("{folder}/", shared: true)
+  claim never uses files except [files.read, io.lock, Disk.lock]
+
+  _lock = turns.wait(folder, shared: true)
   load(folder) else fail no_store()
 }
 
