@@ -1426,3 +1426,84 @@ test "a report waits even for the ingest that makes the store" with scenarios {
     expect outcome(asking) == CommandResult { stdout: "A\nB\n" }
   })
 }
+
+fn write_lines(path: Str, lines: [Str]) { write_file(path, lines.join("\n") + "\n") }
+
+const noted_header = "screw,time,result,torque,angle,note"
+
+const bad_name =
+  "has to have a name, with no hidden characters and no space around it or beside a /"
+
+test "batches and plans with stray quotes or spaces are refused until they're mended"
+    with scenarios {
+  with_tool(() => {
+    write_lines("inbox/1.csv", [
+      noted_header,
+      `V1/a,2025-03-04T06:00:00Z,pass,12,90,"socket 1/2"", long"`,
+      "V2/a,2025-03-04T06:01:00Z,pass,12,90,",
+      "V2/rear door,2025-03-04T06:02:00Z,pass,22,90,left / right",
+    ])
+    write_lines("inbox/2.csv", [
+      noted_header,
+      "V3/a,2025-03-04T06:03:00Z,pass,12,90,",
+      `V4/a,2025-03-04T06:04:00Z,pass,12,90,"long bit`,
+      "V1/a,2025-03-04T06:05:00Z,reject,8,40,",
+      `V5/a,2025-03-04T06:06:00Z,pass,12,90,socket 1/2"`,
+    ])
+    write_lines("inbox/3.csv", [
+      `screw,time,result,torque,angle,"note`,
+      `V1/a,2025-03-04T06:05:00Z,reject,8,40,socket 1/2"`,
+      "V6/a,2025-03-04T06:07:00Z,pass,12,90,",
+    ])
+    expect run_command("ingest store inbox") == CommandResult {
+      exit_code: 1,
+      stdout: "acknowledged 1.csv: 3 new, 0 already held\n",
+      stderr: "rundown: 2.csv was refused: line 3: {line_break}\n"
+        + "rundown: 3.csv was refused: line 1: {line_break}\n",
+    }
+
+    write_lines("spaces/1.csv", [
+      header.trim(),
+      "V7/a,2025-03-04T06:10:00Z,pass,12,90",
+      "V7/b,2025-03-04T06:11:00Z,pass,12,90",
+      "V1 /a,2025-03-04T06:12:00Z,reject,8,40",
+    ])
+    write_file("spaces/2.csv", "{header}V2/ a,2025-03-04T06:13:00Z,pass,99,90\n")
+    write_file("spaces/3.csv", "{header}V8/door\u{a0}/1,2025-03-04T06:14:00Z,pass,12,90\n")
+    refusals = [(1, 4), (2, 2), (3, 2)].map(((file, line)) => {
+      "rundown: {file}.csv was refused: line {line}: the screw {bad_name}\n"
+    })
+
+    expect run_command("ingest store spaces")
+      == CommandResult { exit_code: 1, stderr: refusals.join("") }
+
+    write_file("spaced.csv", "{plan_header}a,11,13\ndoor/ 1,20,25\n")
+    expect run_command("release store spaced.csv V1") == CommandResult {
+      exit_code: 2,
+      stderr: "rundown: the plan was refused: line 3: the position {bad_name}\n",
+    }
+
+    expect output("units store/.") == "V1: not released\nV2: not released\n"
+
+    write_lines("mended/2.csv", [
+      noted_header,
+      "V3/a,2025-03-04T06:03:00Z,pass,12,90,",
+      `V4/a,2025-03-04T06:04:00Z,pass,12,90,"""long bit"`,
+      "V1/a,2025-03-04T06:05:00Z,reject,8,40,",
+      `V5/a,2025-03-04T06:06:00Z,pass,12,90,"socket 1/2"""`,
+    ])
+    expect output("ingest store/. mended") == "acknowledged 2.csv: 4 new, 0 already held\n"
+
+    write_lines("plan.csv", [
+      "position,min_torque,max_torque,note",
+      `a,11,13,"long bit, 1/2"""`,
+      "rear door,20,25,",
+    ])
+    expect run_command("release store/. plan.csv V1 V2") == CommandResult {
+      exit_code: 1,
+      stdout: "V1: held\n  V1/a: rejected\n  V1/rear door: missing\nV2: released\n",
+    }
+
+    expect output("rejected store/.") == "V1/a\n"
+  })
+}
