@@ -1,11 +1,7 @@
 # Notes
 
 ## Open questions about the spec
-- What if a unit does have rundowns at a position that `--without` names? The ticket says that
-  `release` "skips it", but rule 10 lets no rejected, loose or wrongly tightened screw leave. So only
-  `missing` is waived. A screw that's there is judged as usual, the plan's limits included, and can
-  hold or recall its unit. That's stricter than a copy of the plan without the row, which would ignore
-  its torque. And as with such a copy, a screw that was fitted and taken out again is `loose`.
+None.
 
 ## Rules that must always hold
 1. A rejected screw stays rejected until it has been loosened, by a negative angle, and then
@@ -30,6 +26,8 @@
     another.
 16. No unit is released ahead of a rejection for it whose `ingest` was already waiting, a second or
     more before the `release` began.
+17. `--without` waives only `missing`. A screw that has rundowns at a skipped position is judged as
+    usual, the plan's limits included, and can hold or recall its unit.
 
 ## Other rules that a user would notice
 - Saving a batch and acknowledging it are two steps. A crash between them leaves that one batch held,
@@ -101,6 +99,7 @@
   named twice in a run is answered twice.
 - Nothing is kept of a unit's being held. So one that's held under a new plan, or another `--without`,
   still shows as `released` if it has no fault under those that it was released with.
+- A screw at a skipped position that was fitted and taken out again is `loose`.
 - `--without` is checked after the plan and before the store. If several of its positions aren't in
   the plan, the message names the first.
 - Saving a release and printing it are two steps. A crash between them, or a store that can't be

@@ -134,6 +134,8 @@ The proofs cover the rules below, but these jobs around them are only tested:
 - Unless `ingest` stops with an error, it reads every batch that the inbox had when it started,
   however many there are, and acknowledges or refuses each one. Which file names count as batches is
   only tested.
+- No cell of an accepted batch or plan has a line break in it, so no row is hidden inside another.
+  That the message gives the right line is only tested.
 - If a file is accepted, its batch has the rundown of each row and no others, with exactly that row's
   screw, time, result, torque and angle. `ingest` saves it as it was read.
 - No rundown is saved whose time is more than ten minutes ahead of the station's clock, and a row is
