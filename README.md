@@ -98,10 +98,10 @@ Every command then exits with 2, and says to restore a copy or ingest the batche
 where the units have to be released again. All that the log holds is rewritten at these times:
 - Just before a new batch or release is saved, if the log has grown by 4 MiB since it was last
   rewritten, and has at least doubled. So in a larger store, half of the log or more is usually past
-  rescue, but a cut within the latest batch or release isn't. Earlier builds did this just after saving,
-  so in their stores it may be.
-- When `ingest` or `release` recovers from a crash, a failed write or an earlier cut. Until something
-  new is saved, no cut can then be rescued, so that's a good time to copy the store.
+  rescue, but the latest batch or release isn't. It may be if a later save failed, or if an earlier
+  build saved it, since those rewrote the log just after saving.
+- When `ingest` or `release` recovers from a crash or an earlier cut. Until something new is saved, no
+  cut can then be rescued, so that's a good time to copy the store.
 
 ### Size
 Each command loads the whole store. A million rundowns take up to about 60 MB of disk, 120 to 300 MB of
