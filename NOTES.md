@@ -8,26 +8,22 @@ None.
    tightened again. Nothing else clears a rejection.
 2. A screw never shows as passed unless its latest tightening passed and it wasn't loosened since.
 3. A screw's verdict depends only on its own rundowns, and not on the order they arrived in.
-4. After any crash, every acknowledged rundown is there, once, however often it was sent.
-5. A batch is kept whole or not at all, and nothing is kept of one that was refused.
+4. What a report says depends only on the store, and never on when it's asked. For `history`,
+   `rejected` and `export`, it depends only on the store's rundowns, and not on plans or releases.
+5. A batch is kept whole or not at all. Every row of one that was acknowledged is there after any
+   crash, once, however often it was sent, and nothing is kept of one that was refused. No row of a
+   batch or a plan can be hidden inside another.
 6. Angles are kept exactly, in hundredths of a degree, and adding up a screw's never overflows.
 7. No rundown is added whose time is more than ten minutes ahead of the station's clock.
-8. What a report says of a store never depends on when it's asked.
-9. No command changes a damaged store, or takes a verdict from it.
-10. A unit is released only if every planned screw has passed within its limits, and none of its
-    screws is rejected or loose. The one exception is a screw that has no rundowns, and that the unit
-    was said to be built without.
-11. A release that was printed survives any crash, and its unit shows as `recall` exactly while it
+8. No command changes a damaged store, or takes a verdict from it.
+9. A unit is released only if every planned screw has passed within its limits, and none of its
+   screws is rejected or loose. `--without` waives only `missing`, and only for the units that its
+   run releases. So a skipped screw that has no rundowns never holds or recalls its unit, and one that
+   has some is judged as usual, the plan's limits included.
+10. A release that was printed survives any crash, and its unit shows as `recall` exactly while it
     has a fault under its kept plan and what that release skipped.
-12. Plans and releases never change what `history`, `rejected` or `export` says.
-13. A unit is never held or recalled for lacking a screw that it was said to be built without.
-14. A run's `--without` changes nothing for the units that the run doesn't release.
-15. Every row of an acknowledged batch is kept, and no row of a batch or a plan can be hidden inside
-    another.
-16. No unit is released ahead of a rejection for it whose `ingest` was already waiting, a second or
+11. No unit is released ahead of a rejection for it whose `ingest` was already waiting, a second or
     more before the `release` began.
-17. `--without` waives only `missing`. A screw that has rundowns at a skipped position is judged as
-    usual, the plan's limits included, and can hold or recall its unit.
 
 ## Other rules that a user would notice
 - Saving a batch and acknowledging it are two steps. A crash between them leaves that one batch held,
