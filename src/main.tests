@@ -1,16 +1,24 @@
 // These tests run the real main on a simulated machine.
 import csv
-import server/scenarios {
-  CommandResult, check_all_or_nothing, check_concurrent, power_loss, read_file, read_file_bytes,
-  start_command, run_command, set_disk_fault, write_file,
-}
 import rules/fault { Limits }
 import rules/histories { Entry }
 import rules/rundown { Outcome, Rundown }
+import server/scenarios {
+  CommandResult, check_all_or_nothing, check_concurrent, power_loss, read_file, read_file_bytes,
+  run_command, set_disk_fault, start_command, write_file,
+}
 
-const header = "screw,time,result,torque,angle\n"
+pub const header = "screw,time,result,torque,angle\n"
+pub const export_header = "screw,time,result,torque,angle,rejection,verdict\n"
+pub const plan_header = "position,min_torque,max_torque\n"
+pub const export_all = "export store --from 0000-01-01T00:00:00Z --to 9999-01-01T00:00:00Z"
 
-const early = """
+pub const new_store_notice =
+  "journal: rundowns wasn't in store, so a new empty one was created there\n"
+
+pub const line_break = "a cell has a line break in it, which a stray quote can cause"
+
+pub const early = """
   screw,time,result,torque,angle
   A,2027-01-07T06:00:00Z,reject,8.1,41.5
   A,2027-01-07T06:02:00Z,pass,12,90.25
@@ -19,7 +27,7 @@ const early = """
   """
 
 // It has the loosening that belongs between A's two tightenings, and repeats B's rundown.
-const late = """
+pub const late = """
   screw,time,result,torque,angle
   A,2027-01-07T06:01:00Z,loosen,,-360
   B,2027-01-07T07:01:00+01:00,reject,7.900,38.00
@@ -27,30 +35,131 @@ const late = """
 
   """
 
-const new_store_notice = "journal: rundowns wasn't in store, so a new empty one was created there\n"
-const no_tally = "rundown: the journal is damaged: its tally is missing\n"
+// Under plan.csv, V1, V1-b and V3 have no faults.
+pub const assembled = """
+  screw,time,result,torque,angle
+  V1/door/1,2025-03-04T06:10:00Z,pass,11,90
+  V1/hinge,2025-03-04T06:11:00Z,pass,25,90
+  V1/extra,2025-03-04T06:12:00Z,pass,99,90
+  V10/door/1,2025-03-04T06:20:00Z,pass,12,90
+  V10/door/1,2025-03-04T06:21:00Z,loosen,,-360
+  V10/extra,2025-03-04T06:22:00Z,reject,3,20
+  V2/door/1,2025-03-04T06:30:00Z,pass,14.2,120
+  V2/door/1,2025-03-04T06:31:00Z,pass,13.5,5
+  V2/door/1,2025-03-04T06:32:00Z,pass,12,5
+  V2/hinge,2025-03-04T06:33:00Z,pass,22,90
+  V3/door/1,2025-03-04T06:40:00Z,pass,14.2,120
+  V3/door/1,2025-03-04T06:41:00Z,loosen,,-360
+  V3/door/1,2025-03-04T06:42:00Z,pass,13,90
+  V3/hinge,2025-03-04T06:43:00Z,reject,8,40
+  V3/hinge,2025-03-04T06:44:00Z,loosen,,-360
+  V3/hinge,2025-03-04T06:45:00Z,pass,22,90
+  V1-b/door/1,2025-03-04T06:50:00Z,pass,12,90
+  V1-b/hinge,2025-03-04T06:51:00Z,pass,22,90
+  V1,2025-03-04T06:55:00Z,reject,8,40
+  /hinge,2025-03-04T06:56:00Z,reject,8,40
 
-fn with_no_store(scene: fn()) {
+  """
+
+// Each row gives a fault to one of those three units.
+pub const after_shipping = """
+  screw,time,result,torque,angle
+  V1/hinge,2025-03-04T06:09:00Z,reject,8,40
+  V3/door/1,2025-03-04T07:00:00Z,pass,13.001,2
+  V1-b/hinge,2025-03-04T07:01:00Z,loosen,,-360
+
+  """
+
+// It allows more than plan.csv does for the door, and less for the hinge.
+pub const deviation = "max_torque,note,position,min_torque\n15,deviation,door/1,11\n24,,hinge,22\n"
+
+// V3 and V4 have tow bars, and V2 lacks its hinge.
+const some_with_tow_bars = """
+  screw,time,result,torque,angle
+  V1/door/1,2025-03-04T06:00:00Z,pass,12,90
+  V1/hinge,2025-03-04T06:01:00Z,pass,22,90
+  V2/door/1,2025-03-04T06:10:00Z,pass,12,90
+  V3/door/1,2025-03-04T06:20:00Z,pass,12,90
+  V3/hinge,2025-03-04T06:21:00Z,pass,22,90
+  V3/tow/1,2025-03-04T06:22:00Z,pass,85,90
+  V3/tow/2,2025-03-04T06:23:00Z,pass,85,90
+  V4/door/1,2025-03-04T06:30:00Z,pass,12,90
+  V4/hinge,2025-03-04T06:31:00Z,pass,22,90
+  V4/tow/1,2025-03-04T06:32:00Z,pass,85,90
+  V4/tow/2,2025-03-04T06:33:00Z,pass,85,90
+  V5/door/1,2025-03-04T06:40:00Z,pass,12,90
+  V5/hinge,2025-03-04T06:41:00Z,pass,22,90
+
+  """
+
+pub const no_tow_bar = "--without tow/1 --without tow/2"
+
+// Runs the scene on a machine with three inboxes: early, late and idle. The last has no batches.
+pub fn with_no_store(scene: fn()) {
   files: [(Str, [u8])] = [("early/1.csv", early), ("late/2.csv", late), ("idle/readme", "")]
   scenarios.run(main, autostart: false, files: files, scene)
 }
 
-fn with_tool(scene: fn()) {
+// Runs the scene once `ingest` has made a store with nothing in it, in the folder "store".
+pub fn with_empty_store(scene: fn()) {
   with_no_store(() => {
     expect run_command("ingest store idle") == CommandResult { stderr: new_store_notice }
     scene()
   })
 }
 
+pub fn write_plan() {
+  write_file("plan.csv", "{plan_header}hinge,20,25\ndoor/1,11,13\n")
+}
+
+// Runs the scene with `assembled` in the store, and a plan in plan.csv.
+pub fn with_units(scene: fn()) {
+  with_empty_store(() => {
+    write_file("in/1.csv", assembled)
+    expect output("ingest store in") == "acknowledged 1.csv: 20 new, 0 already held\n"
+    write_plan()
+    scene()
+  })
+}
+
+// Runs the scene with `some_with_tow_bars` in the store, and a plan for a tow bar in plan.csv.
+pub fn with_tow_bars(scene: fn()) {
+  with_empty_store(() => {
+    write_file("in/1.csv", some_with_tow_bars)
+    expect output("ingest store in") == "acknowledged 1.csv: 13 new, 0 already held\n"
+    write_file("plan.csv", "{plan_header}door/1,11,13\nhinge,20,25\ntow/1,80,90\ntow/2,80,90\n")
+    scene()
+  })
+}
+
 // Returns the output of a command that has to succeed without a complaint.
-fn output(arguments: Str) -> Text {
+pub fn output(arguments: Str) -> Text {
   ran = run_command(arguments)
   expect ran.exit_code == 0 and ran.stderr == ""
   ran.stdout
 }
 
+// Adds one new rundown to the store.
+pub fn ingest_row(row: Str) {
+  write_file("late/2.csv", "{header}{row}\n")
+  expect output("ingest store late") == "acknowledged 2.csv: 1 new, 0 already held\n"
+}
+
+// Sets the station's clock, which then runs on from there.
+pub fn set_clock(stamp: Str) {
+  wanted = time.parse(stamp) else panic("it's a time")
+  scenarios.move_clock(wanted - Moment.from_ms(scenarios.checkpoint().at))
+}
+
+// Returns what's in the store's files, to show that a command left them as they were.
+pub fn store_files() -> List<List<u8>?> {
+  ["tally", "rundowns.0", "rundowns.1"].map(name => read_file_bytes("store/{name}"))
+}
+
+const no_tally = "rundown: the journal is damaged: its tally is missing\n"
+
 test "a batch is acknowledged, and counts once however often it's sent" with scenarios {
-  with_tool(() => {
+  with_empty_store(() => {
     expect output("ingest store early") == "acknowledged 1.csv: 3 new, 0 already held\n"
     expect output("ingest store early") == "acknowledged 1.csv: 0 new, 3 already held\n"
     expect output("ingest store late") == "acknowledged 2.csv: 2 new, 1 already held\n"
@@ -59,7 +168,7 @@ test "a batch is acknowledged, and counts once however often it's sent" with sce
 }
 
 test "a bad batch is abandoned whole, and doesn't hold up the next" with scenarios {
-  with_tool(() => {
+  with_empty_store(() => {
     write_file("early/0.csv", "{early}C,2027-01-07T06:00:00Z,maybe,1,2\n")
     expect run_command("ingest store early") == CommandResult {
       exit_code: 1,
@@ -70,7 +179,7 @@ test "a bad batch is abandoned whole, and doesn't hold up the next" with scenari
 }
 
 test "ignored columns may share a name, but the five that are used may not" with scenarios {
-  with_tool(() => {
+  with_empty_store(() => {
     write_file(
       "in/1.csv",
       "screw,time,result,torque,unit,angle,unit\ndoor-1,2025-03-04T06:00:00Z,reject,8.1,Nm,41.5,deg\n",
@@ -95,7 +204,7 @@ test "ignored columns may share a name, but the five that are used may not" with
 }
 
 test "a batch that's still being written loses nothing" with scenarios {
-  with_tool(() => {
+  with_empty_store(() => {
     write_file("in/1.csv", early[..early.size - 2])
     expect run_command("ingest store in").exit_code == 1
     write_file("in/1.csv", early.lines().first_items(2).join("\n") + "\n")
@@ -106,14 +215,14 @@ test "a batch that's still being written loses nothing" with scenarios {
 }
 
 test "only visible .csv files are batches" with scenarios {
-  with_tool(() => {
+  with_empty_store(() => {
     for name in ["1.csv.tmp", ".2.csv", "3.CSV"] { write_file("in/{name}", header) }
     expect output("ingest store in") == "acknowledged 3.CSV: 0 new, 0 already held\n"
   })
 }
 
 test "the last of many batches is kept like the first" with scenarios {
-  with_tool(() => {
+  with_empty_store(() => {
     var expected = ""
     for number in 1..=101 {
       name = "{number.zero_pad(3)}.csv"
@@ -128,7 +237,7 @@ test "the last of many batches is kept like the first" with scenarios {
 }
 
 test "a control character in a file's name is never printed" with scenarios {
-  with_tool(() => {
+  with_empty_store(() => {
     control = each("\t", "\n", "\r", "\u{1b}", "\u{7f}", "\u{85}", "\u{2028}")
     write_file("in/a{control}b.csv", "{header}door-1,2025-03-04T06:00:00Z,reject,8.1,41.5\n")
     write_file("in/c{control}d.csv", [0xff, '\n'])
@@ -141,7 +250,7 @@ test "a control character in a file's name is never printed" with scenarios {
 }
 
 test "a missing inbox is an error" with scenarios {
-  with_tool(() => {
+  with_empty_store(() => {
     expect run_command("ingest store nowhere")
       == CommandResult { exit_code: 2, stderr: "rundown: \"nowhere\": no such file or folder\n" }
   })
@@ -166,7 +275,7 @@ test "a store that a crash left half made is finished, and pointed out as new" w
 }
 
 test "a loosening that arrives late clears the rejection before it" with scenarios {
-  with_tool(() => {
+  with_empty_store(() => {
     _ = output("ingest store early")
     expect output("rejected store") == "A\nB\n"
     expect output("history store A") == """
@@ -193,7 +302,7 @@ test "a loosening that arrives late clears the rejection before it" with scenari
 const future_time = "the time is more than ten minutes in the future, by the station's clock"
 
 test "a wrong clock can't pass a rejected screw" with scenarios {
-  with_tool(() => {
+  with_empty_store(() => {
     write_file(
       "in/1.csv",
       """
@@ -218,14 +327,8 @@ test "a wrong clock can't pass a rejected screw" with scenarios {
   })
 }
 
-// Sets the station's clock, which then runs on from there.
-fn set_clock(stamp: Str) {
-  wanted = time.parse(stamp) else panic("it's a time")
-  scenarios.move_clock(wanted - Moment.from_ms(scenarios.checkpoint().at))
-}
-
 test "a batch that was refused is accepted once its times have come" with scenarios {
-  with_tool(() => {
+  with_empty_store(() => {
     set_clock("2027-01-07T13:49:59Z")
     expect run_command("ingest store late") == CommandResult {
       exit_code: 1,
@@ -239,7 +342,7 @@ test "a batch that was refused is accepted once its times have come" with scenar
 
 test "a batch is compared with the clock when it's read, and not when ingest starts"
     with scenarios {
-  with_tool(() => {
+  with_empty_store(() => {
     set_clock("2027-01-07T13:00:00Z")
     process = scenarios.main_host().run_function(() => {
       _lock = io.lock("store/")
@@ -255,7 +358,7 @@ test "a batch is compared with the clock when it's read, and not when ingest sta
 }
 
 test "a store's rundowns are reported alike whatever the clock says" with scenarios {
-  with_tool(() => {
+  with_empty_store(() => {
     _ = output("ingest store early")
     _ = output("ingest store late")
     report = each("history store A", "rejected store", export_all)
@@ -269,14 +372,14 @@ test "a store's rundowns are reported alike whatever the clock says" with scenar
 }
 
 test "an unknown screw has no verdict" with scenarios {
-  with_tool(() => {
+  with_empty_store(() => {
     expect run_command("history store Z")
       == CommandResult { exit_code: 1, stderr: "rundown: there are no rundowns for Z\n" }
   })
 }
 
 test "a mistyped store isn't taken for one with no rejections" with scenarios {
-  with_tool(() => {
+  with_empty_store(() => {
     expect output("rejected store") == ""
     expect run_command("rejected stor")
       == CommandResult { exit_code: 2, stderr: "rundown: \"stor/\": no such file or folder\n" }
@@ -286,14 +389,14 @@ test "a mistyped store isn't taken for one with no rejections" with scenarios {
 }
 
 test "a copy with only empty files isn't taken for a store with no rejections" with scenarios {
-  with_tool(() => {
+  with_empty_store(() => {
     for name in ["rundowns.0", "rundowns.1"] { write_file("copy/{name}", "") }
     expect run_command("rejected copy") == CommandResult { exit_code: 2, stderr: no_tally }
   })
 }
 
 test "a damaged store is reported, and gives no verdicts" with scenarios {
-  with_tool(() => {
+  with_empty_store(() => {
     _ = output("ingest store early")
     _ = output("ingest store late")
     var saved = read_file_bytes("store/rundowns.0") else panic("the log starts in this file")
@@ -306,7 +409,7 @@ test "a damaged store is reported, and gives no verdicts" with scenarios {
 }
 
 test "a store that has lost its tally and a file of its log is left as it was" with scenarios {
-  with_tool(() => {
+  with_empty_store(() => {
     _ = output("ingest store early")
     for name in ["tally", "rundowns.1"] { scenarios.remove_file("store/{name}") }
     if each(false, true) { write_file("store/rundowns.0", "") }
@@ -326,7 +429,7 @@ fn cut_last_record() {
 }
 
 test "a store that has lost its last rejection doesn't pass the screw" with scenarios {
-  with_tool(() => {
+  with_empty_store(() => {
     for row in ["A,2027-01-07T06:00:00Z,pass,1,2", "A,2027-01-07T06:01:00Z,reject,1,2"] {
       write_file("in/1.csv", "{header}{row}\n")
       _ = output("ingest store in")
@@ -346,7 +449,7 @@ test "a store that has lost its last rejection doesn't pass the screw" with scen
 }
 
 test "a lost rejection is noticed even if the run that kept it stopped early" with scenarios {
-  with_tool(() => {
+  with_empty_store(() => {
     write_file("in/1.csv", "{header}A,2027-01-07T06:00:00Z,pass,1,2\n")
     write_file("in/2.csv", "{header}A,2027-01-07T06:01:00Z,reject,1,2\n")
     rows = List.filled_by(5000, number => "B{number},2027-01-07T06:02:00Z,pass,1,2\n")
@@ -366,18 +469,15 @@ test "a lost rejection is noticed even if the run that kept it stopped early" wi
 }
 
 test "a reader that goes away ends the tool quietly" with scenarios {
-  with_tool(() => {
+  with_empty_store(() => {
     process = start_command(export_all)
     process.close_output()
     expect process.wait_for_exit(1m) == 141 and process.stderr() == ""
   })
 }
 
-const export_header = "screw,time,result,torque,angle,rejection,verdict\n"
-const export_all = "export store --from 0000-01-01T00:00:00Z --to 9999-01-01T00:00:00Z"
-
 test "a shift has its start but not its end, and today's verdicts" with scenarios {
-  with_tool(() => {
+  with_empty_store(() => {
     _ = output("ingest store late")
     _ = output("ingest store early")
     expect output("export store --from 2027-01-07T07:00:00+01:00 --to 2027-01-07T06:02:00Z") == """
@@ -393,14 +493,14 @@ test "a shift has its start but not its end, and today's verdicts" with scenario
 }
 
 test "a shift can't end before it starts" with scenarios {
-  with_tool(() => {
+  with_empty_store(() => {
     ran = run_command("export store --from 2027-01-07T22:00:00Z --to 2027-01-07T06:00:00Z")
     expect ran.exit_code == 2 and ran.stderr.contains("--from has to be before --to")
   })
 }
 
 test "a screw's name can't run as a formula in a spreadsheet" with scenarios {
-  with_tool(() => {
+  with_empty_store(() => {
     write_file("in/1.csv", "{header}=1+1,2027-01-07T06:00:00Z,pass,1,2\n")
     _ = output("ingest store in")
     expect output(export_all).lines()[1].contains("'=1+1")
@@ -410,7 +510,7 @@ test "a screw's name can't run as a formula in a spreadsheet" with scenarios {
 test "names that are nearly alike are different screws in every report" with scenarios {
   // They're in order, and every other one is rejected.
   names = ["007", "7", "A-1", "A_1", "a 1", "a-1", "a.1", "a1", "a_1", "é"]
-  with_tool(() => {
+  with_empty_store(() => {
     var batch = Text(header), rejected = "", export = Text(export_header)
     for at, name in names {
       (result, ending) = if at % 2 == 0 { ("reject", "open,rejected") } else { ("pass", ",passed") }
@@ -432,7 +532,7 @@ test "names that are nearly alike are different screws in every report" with sce
 }
 
 test "a rejection can't hide under a name that has an invisible character" with scenarios {
-  with_tool(() => {
+  with_empty_store(() => {
     // A byte-order mark lands in a name when two files are joined.
     name = each("\u{feff}A", "A\u{200b}", "A \u{200b}")
     write_file("in/1.csv", "{header}{name},2027-01-07T06:01:00Z,reject,1,2\n")
@@ -445,7 +545,7 @@ test "a rejection can't hide under a name that has an invisible character" with 
 }
 
 test "a microsecond separates rundowns, and shifts" with scenarios {
-  with_tool(() => {
+  with_empty_store(() => {
     write_file(
       "in/1.csv",
       """
@@ -552,7 +652,7 @@ fn model_history(screw: Name, all: [Sent]) -> List<Text> {
 }
 
 fn check_reports(first: [Sent], second: [Sent]) {
-  with_tool(() => {
+  with_empty_store(() => {
     for batch in [first, second] {
       write_file("in/1.csv", header + batch.map(sent => "{sent.line()}\n").join(""))
       _ = output("ingest store in")
@@ -592,11 +692,11 @@ test "two commands at once act as if one ran after the other" with scenarios {
   set_time_limit(120s)
   first = each(Concurrent.all)
   second = each(Concurrent.all)
-  with_tool(() => check_concurrent(first.arguments, second.arguments, reads: [export_all]))
+  with_empty_store(() => check_concurrent(first.arguments, second.arguments, reads: [export_all]))
 }
 
 test "whatever fails, a batch is kept whole or not at all" with scenarios {
-  with_tool(() => {
+  with_empty_store(() => {
     _ = output("ingest store early")
     check_all_or_nothing("ingest store late", reads: [export_all])
   })
@@ -628,58 +728,13 @@ test "whatever fails, a new store keeps each batch that it acknowledged" with sc
 }
 
 test "nothing is acknowledged on a full disk" with scenarios {
-  with_tool(() => {
+  with_empty_store(() => {
     set_disk_fault(:full)
     ran = run_command("ingest store early")
     expect ran.exit_code == 2 and ran.stdout == ""
     set_disk_fault(:ok)
     expect output("ingest store early") == "acknowledged 1.csv: 3 new, 0 already held\n"
   })
-}
-
-const plan_header = "position,min_torque,max_torque\n"
-
-// Under plan.csv, V1, V1-b and V3 have no faults.
-const assembled = """
-  screw,time,result,torque,angle
-  V1/door/1,2025-03-04T06:10:00Z,pass,11,90
-  V1/hinge,2025-03-04T06:11:00Z,pass,25,90
-  V1/extra,2025-03-04T06:12:00Z,pass,99,90
-  V10/door/1,2025-03-04T06:20:00Z,pass,12,90
-  V10/door/1,2025-03-04T06:21:00Z,loosen,,-360
-  V10/extra,2025-03-04T06:22:00Z,reject,3,20
-  V2/door/1,2025-03-04T06:30:00Z,pass,14.2,120
-  V2/door/1,2025-03-04T06:31:00Z,pass,13.5,5
-  V2/door/1,2025-03-04T06:32:00Z,pass,12,5
-  V2/hinge,2025-03-04T06:33:00Z,pass,22,90
-  V3/door/1,2025-03-04T06:40:00Z,pass,14.2,120
-  V3/door/1,2025-03-04T06:41:00Z,loosen,,-360
-  V3/door/1,2025-03-04T06:42:00Z,pass,13,90
-  V3/hinge,2025-03-04T06:43:00Z,reject,8,40
-  V3/hinge,2025-03-04T06:44:00Z,loosen,,-360
-  V3/hinge,2025-03-04T06:45:00Z,pass,22,90
-  V1-b/door/1,2025-03-04T06:50:00Z,pass,12,90
-  V1-b/hinge,2025-03-04T06:51:00Z,pass,22,90
-  V1,2025-03-04T06:55:00Z,reject,8,40
-  /hinge,2025-03-04T06:56:00Z,reject,8,40
-
-  """
-
-fn write_plan() {
-  write_file("plan.csv", "{plan_header}hinge,20,25\ndoor/1,11,13\n")
-}
-
-fn with_units(scene: fn()) {
-  with_tool(() => {
-    write_file("in/1.csv", assembled)
-    expect output("ingest store in") == "acknowledged 1.csv: 20 new, 0 already held\n"
-    write_plan()
-    scene()
-  })
-}
-
-fn store_files() -> List<List<u8>?> {
-  ["tally", "rundowns.0", "rundowns.1"].map(name => read_file_bytes("store/{name}"))
 }
 
 test "each unit is released or held, in the order given" with scenarios {
@@ -761,16 +816,6 @@ test "releases change no other report" with scenarios {
   })
 }
 
-const after_shipping = """
-  screw,time,result,torque,angle
-  V1/hinge,2025-03-04T06:09:00Z,reject,8,40
-  V3/door/1,2025-03-04T07:00:00Z,pass,13.001,2
-  V1-b/hinge,2025-03-04T07:01:00Z,loosen,,-360
-
-  """
-
-const deviation = "max_torque,note,position,min_torque\n15,deviation,door/1,11\n24,,hinge,22\n"
-
 test "a unit is recalled while it has a fault under the plan that it was released with"
     with scenarios {
   with_units(() => {
@@ -835,7 +880,7 @@ fn keep_unchecked(screw: Screw, outcome: Outcome) {
 }
 
 test "a unit is listed even if its name can't be released" with scenarios {
-  with_tool(() => {
+  with_empty_store(() => {
     expect output("units store") == ""
     rows = ["é/a", "V/", "v/a"].map(name => "{name},2025-03-04T06:00:00Z,pass,1,2\n")
     write_file("in/1.csv", header + rows.join(""))
@@ -847,7 +892,7 @@ test "a unit is listed even if its name can't be released" with scenarios {
 }
 
 test "a stored screw or plan with a space beside a slash is still reported" with scenarios {
-  with_tool(() => {
+  with_empty_store(() => {
     keep_unchecked("V/door /1", :pass)
     scenarios.main_host().run_function(() => {
       limits = Map<Screw, Limits>.of_pairs([("door /1", Limits { min: 0, max: 5 })])
@@ -864,7 +909,7 @@ test "a stored screw or plan with a space beside a slash is still reported" with
 }
 
 test "a mistyped store isn't taken for one with no recalls" with scenarios {
-  with_tool(() => {
+  with_empty_store(() => {
     expect run_command("units stor")
       == CommandResult { exit_code: 2, stderr: "rundown: \"stor/\": no such file or folder\n" }
     expect run_command("units early")
@@ -894,41 +939,6 @@ test "a store that has lost a release is damaged until its loss is accepted" wit
     expect run_command("release store plan.csv V3").stdout == "V3: released\n"
     expect read_file("store/tally") == "20 2\n"
   })
-}
-
-// V3 and V4 have tow bars, and V2 lacks its hinge.
-const with_options = """
-  screw,time,result,torque,angle
-  V1/door/1,2025-03-04T06:00:00Z,pass,12,90
-  V1/hinge,2025-03-04T06:01:00Z,pass,22,90
-  V2/door/1,2025-03-04T06:10:00Z,pass,12,90
-  V3/door/1,2025-03-04T06:20:00Z,pass,12,90
-  V3/hinge,2025-03-04T06:21:00Z,pass,22,90
-  V3/tow/1,2025-03-04T06:22:00Z,pass,85,90
-  V3/tow/2,2025-03-04T06:23:00Z,pass,85,90
-  V4/door/1,2025-03-04T06:30:00Z,pass,12,90
-  V4/hinge,2025-03-04T06:31:00Z,pass,22,90
-  V4/tow/1,2025-03-04T06:32:00Z,pass,85,90
-  V4/tow/2,2025-03-04T06:33:00Z,pass,85,90
-  V5/door/1,2025-03-04T06:40:00Z,pass,12,90
-  V5/hinge,2025-03-04T06:41:00Z,pass,22,90
-
-  """
-
-const no_tow_bar = "--without tow/1 --without tow/2"
-
-fn with_tow_bars(scene: fn()) {
-  with_tool(() => {
-    write_file("in/1.csv", with_options)
-    expect output("ingest store in") == "acknowledged 1.csv: 13 new, 0 already held\n"
-    write_file("plan.csv", "{plan_header}door/1,11,13\nhinge,20,25\ntow/1,80,90\ntow/2,80,90\n")
-    scene()
-  })
-}
-
-fn ingest_row(row: Str) {
-  write_file("late/2.csv", "{header}{row}\n")
-  expect output("ingest store late") == "acknowledged 2.csv: 1 new, 0 already held\n"
 }
 
 test "a unit needs no screw where it was built without one, and its release remembers that"
@@ -1082,7 +1092,7 @@ fn shipping(scheme: Scheme) -> List<Step> {
 test "releases and recalls match a plain model" (shipped: Scheme?, later: List<Step>)
     with scenarios {
   steps = if shipped is some(scheme) { shipping(scheme) + later } else { later }
-  with_tool(() => {
+  with_empty_store(() => {
     var sent = List<(Body, Sent)>(), kept = Map<Body, Scheme>()
     for step in steps {
       match step {
@@ -1214,10 +1224,8 @@ test "a release stops once its lines aren't being read" with scenarios {
   })
 }
 
-const line_break = "a cell has a line break in it, which a stray quote can cause"
-
 test "two stray quotes can't hide a rejection" with scenarios {
-  with_tool(() => {
+  with_empty_store(() => {
     write_file(
       "in/1.csv",
       """
@@ -1238,7 +1246,7 @@ test "two stray quotes can't hide a rejection" with scenarios {
 }
 
 test "two stray quotes can't hide a plan's positions" with scenarios {
-  with_tool(() => {
+  with_empty_store(() => {
     ingest_row("V1/a,2025-03-04T06:00:00Z,pass,12,90")
     write_file(
       "plan.csv",
@@ -1254,7 +1262,7 @@ test "two stray quotes can't hide a plan's positions" with scenarios {
 }
 
 test "a space beside a slash can't hide a bad screw from its unit" with scenarios {
-  with_tool(() => {
+  with_empty_store(() => {
     row = each("V1 /a,2025-03-04T06:01:00Z,reject,8,40", "V2/ a,2025-03-04T06:01:00Z,pass,99,90")
     write_file("in/1.csv", "{header}{row}\n")
     ran = run_command("ingest store in")
@@ -1266,7 +1274,7 @@ test "a space beside a slash can't hide a bad screw from its unit" with scenario
 }
 
 test "a store's path may end in a slash and a dot" with scenarios {
-  with_tool(() => {
+  with_empty_store(() => {
     _ = output("ingest store early")
     expect output("rejected store/.") == "A\nB\n"
   })
@@ -1406,7 +1414,7 @@ test "reports run side by side, even after a waiting command was killed" with sc
 }
 
 test "a command that has waited ten seconds behind another says so, once" with scenarios {
-  with_tool(() => {
+  with_empty_store(() => {
     asking = during_a_report(() => {
       _ = line_up("ingest store idle")
       behind = line_up("rejected store")
@@ -1436,7 +1444,7 @@ const bad_name =
 
 test "batches and plans with stray quotes or spaces are refused until they're mended"
     with scenarios {
-  with_tool(() => {
+  with_empty_store(() => {
     write_lines("inbox/1.csv", [
       noted_header,
       `V1/a,2025-03-04T06:00:00Z,pass,12,90,"socket 1/2"", long"`,
