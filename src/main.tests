@@ -11,6 +11,9 @@ pub const new_store_notice =
 
 pub const line_break = "a cell has a line break in it, which a stray quote can cause"
 
+pub const bad_name =
+  "has to have a name, with no hidden characters and no space around it or beside a /"
+
 pub const early = """
   screw,time,result,torque,angle
   A,2027-01-07T06:00:00Z,reject,8.1,41.5

@@ -2,9 +2,11 @@
 import io
 import server/scenarios { CommandResult, run_command, start_command, write_file }
 import ../main {
-  early, export_all, export_header, header, line_break, output, plan_header, set_clock,
+  bad_name, early, export_all, export_header, header, line_break, output, set_clock,
   with_empty_store,
 }
+
+fn write_lines(path: Str, lines: [Str]) { write_file(path, lines.join("\n") + "\n") }
 
 test "a bad batch is abandoned whole, and doesn't hold up the next" with scenarios {
   with_empty_store(() => {
@@ -67,6 +69,27 @@ test "a space beside a slash can't hide a bad screw from its unit" with scenario
   })
 }
 
+test "a space beside a slash refuses all of its batch, and the message gives its line"
+    with scenarios {
+  with_empty_store(() => {
+    write_lines("spaces/1.csv", [
+      header.trim(),
+      "V7/a,2025-03-04T06:10:00Z,pass,12,90",
+      "V7/b,2025-03-04T06:11:00Z,pass,12,90",
+      "V1 /a,2025-03-04T06:12:00Z,reject,8,40",
+    ])
+    write_file("spaces/2.csv", "{header}V2/ a,2025-03-04T06:13:00Z,pass,99,90\n")
+    write_file("spaces/3.csv", "{header}V8/door\u{a0}/1,2025-03-04T06:14:00Z,pass,12,90\n")
+    refusals = [(1, 4), (2, 2), (3, 2)].map(((file, line)) => {
+      "rundown: {file}.csv was refused: line {line}: the screw {bad_name}\n"
+    })
+
+    expect run_command("ingest store spaces")
+      == CommandResult { exit_code: 1, stderr: refusals.join("") }
+    expect output("units store") == ""
+  })
+}
+
 test "two stray quotes can't hide a rejection" with scenarios {
   with_empty_store(() => {
     write_file(
@@ -88,15 +111,9 @@ test "two stray quotes can't hide a rejection" with scenarios {
   })
 }
 
-fn write_lines(path: Str, lines: [Str]) { write_file(path, lines.join("\n") + "\n") }
-
 const noted_header = "screw,time,result,torque,angle,note"
 
-const bad_name =
-  "has to have a name, with no hidden characters and no space around it or beside a /"
-
-test "batches and plans with stray quotes or spaces are refused until they're mended"
-    with scenarios {
+test "a batch with stray quotes is refused until they're mended" with scenarios {
   with_empty_store(() => {
     write_lines("inbox/1.csv", [
       noted_header,
@@ -123,28 +140,7 @@ test "batches and plans with stray quotes or spaces are refused until they're me
         + "rundown: 3.csv was refused: line 1: {line_break}\n",
     }
 
-    write_lines("spaces/1.csv", [
-      header.trim(),
-      "V7/a,2025-03-04T06:10:00Z,pass,12,90",
-      "V7/b,2025-03-04T06:11:00Z,pass,12,90",
-      "V1 /a,2025-03-04T06:12:00Z,reject,8,40",
-    ])
-    write_file("spaces/2.csv", "{header}V2/ a,2025-03-04T06:13:00Z,pass,99,90\n")
-    write_file("spaces/3.csv", "{header}V8/door\u{a0}/1,2025-03-04T06:14:00Z,pass,12,90\n")
-    refusals = [(1, 4), (2, 2), (3, 2)].map(((file, line)) => {
-      "rundown: {file}.csv was refused: line {line}: the screw {bad_name}\n"
-    })
-
-    expect run_command("ingest store spaces")
-      == CommandResult { exit_code: 1, stderr: refusals.join("") }
-
-    write_file("spaced.csv", "{plan_header}a,11,13\ndoor/ 1,20,25\n")
-    expect run_command("release store spaced.csv V1") == CommandResult {
-      exit_code: 2,
-      stderr: "rundown: the plan was refused: line 3: the position {bad_name}\n",
-    }
-
-    expect output("units store/.") == "V1: not released\nV2: not released\n"
+    expect output("units store") == "V1: not released\nV2: not released\n"
 
     write_lines("mended/2.csv", [
       noted_header,
@@ -153,19 +149,8 @@ test "batches and plans with stray quotes or spaces are refused until they're me
       "V1/a,2025-03-04T06:05:00Z,reject,8,40,",
       `V5/a,2025-03-04T06:06:00Z,pass,12,90,"socket 1/2"""`,
     ])
-    expect output("ingest store/. mended") == "acknowledged 2.csv: 4 new, 0 already held\n"
-
-    write_lines("plan.csv", [
-      "position,min_torque,max_torque,note",
-      `a,11,13,"long bit, 1/2"""`,
-      "rear door,20,25,",
-    ])
-    expect run_command("release store/. plan.csv V1 V2") == CommandResult {
-      exit_code: 1,
-      stdout: "V1: held\n  V1/a: rejected\n  V1/rear door: missing\nV2: released\n",
-    }
-
-    expect output("rejected store/.") == "V1/a\n"
+    expect output("ingest store mended") == "acknowledged 2.csv: 4 new, 0 already held\n"
+    expect output("rejected store") == "V1/a\n"
   })
 }
 

@@ -6,8 +6,8 @@ import rules/rundown { Outcome, Rundown }
 import rules/units
 import server/scenarios { CommandResult, run_command, start_command, write_file }
 import ../main {
-  after_shipping, deviation, header, ingest_row, line_break, no_tow_bar, output, plan_header,
-  set_clock, store_files, with_empty_store, with_tow_bars, with_units,
+  after_shipping, bad_name, deviation, header, ingest_row, line_break, no_tow_bar, output,
+  plan_header, set_clock, store_files, with_empty_store, with_tow_bars, with_units,
 }
 
 test "each unit is released or held, in the order given" with scenarios {
@@ -36,9 +36,11 @@ test "each unit is released or held, in the order given" with scenarios {
 test "a bad or unreadable plan releases nothing" with scenarios {
   with_units(() => {
     write_file("bad.csv", "{plan_header}hinge,20,25\nhinge,20,26\n")
+    write_file("spaced.csv", "{plan_header}a,11,13\ndoor/ 1,20,25\n")
     write_file("empty.csv", plan_header)
     (file, reason) = each(
       ("bad.csv", "line 3: an earlier row has the same position"),
+      ("spaced.csv", "line 3: the position {bad_name}"),
       ("empty.csv", "it has no rows"),
       ("nowhere.csv", "\"nowhere.csv\": no such file or folder"),
     )
@@ -63,6 +65,23 @@ test "two stray quotes can't hide a plan's positions" with scenarios {
     }
 
     expect output("units store") == "V1: not released\n"
+  })
+}
+
+test "a plan may have a quoted note, and a space inside a position" with scenarios {
+  with_empty_store(() => {
+    ingest_row("V1/a,2025-03-04T06:00:00Z,pass,12,90")
+    ingest_row("V1/a,2025-03-04T06:05:00Z,reject,8,40")
+    ingest_row("V2/a,2025-03-04T06:01:00Z,pass,12,90")
+    ingest_row("V2/rear door,2025-03-04T06:02:00Z,pass,22,90")
+    write_file(
+      "plan.csv",
+      "position,min_torque,max_torque,note\na,11,13,\"long bit, 1/2\"\"\"\nrear door,20,25,\n",
+    )
+    expect run_command("release store plan.csv V1 V2") == CommandResult {
+      exit_code: 1,
+      stdout: "V1: held\n  V1/a: rejected\n  V1/rear door: missing\nV2: released\n",
+    }
   })
 }
 

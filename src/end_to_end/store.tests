@@ -61,13 +61,6 @@ test "a mistyped store isn't taken for one with no recalls" with scenarios {
   })
 }
 
-test "a store's path may end in a slash and a dot" with scenarios {
-  with_empty_store(() => {
-    _ = output("ingest store early")
-    expect output("rejected store/.") == "A\nB\n"
-  })
-}
-
 test "every command finds the store, however its path is spelled" with scenarios {
   store = each("", "./") + "store" + each("", "/", "/.", "/./", "//.", "/./.")
   with_no_store(() => {

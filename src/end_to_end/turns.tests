@@ -2,8 +2,8 @@
 import io
 import server/scenarios { CommandResult, check_concurrent, run_command, start_command, write_file }
 import ../main {
-  after_shipping, deviation, early, export_all, header, late, no_tow_bar, output, plan_header,
-  store_files, with_empty_store, with_no_store, with_tow_bars, with_units,
+  after_shipping, deviation, export_all, header, no_tow_bar, output, plan_header, store_files,
+  with_empty_store, with_no_store, with_tow_bars, with_units,
 }
 
 table Concurrent | arguments: Str {
