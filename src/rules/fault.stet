@@ -41,7 +41,10 @@ pub fn find(rundowns: [Rundown], limits: Limits?) -> Fault? {
   match verdict.judge(rundowns) {
     :rejected => :rejected
     :loose => :loose
-    :passed => :torque((try first_bad_pass(rundowns, try limits)).torque)
+    :passed => {
+      allowed = limits else return none  // Any torque will do for a screw that isn't planned.
+      if first_bad_pass(rundowns, allowed) is some(bad) { :torque(bad.torque) } else { none }
+    }
   }
 }
 
@@ -50,7 +53,7 @@ fn first_bad_pass(rundowns: [Rundown], limits: Limits) -> Rundown? {
   bad = rundowns.filter(each => {
     each.outcome is :pass
       and not (each.torque is some(torque) and limits.min <= torque <= limits.max)
-      and not (rework is some(time) and each.time < time)
+      and not verdict.precedes_rework(each, rework)
   })
 
   bad.min_by(each => each.sort_key())

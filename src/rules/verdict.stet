@@ -6,15 +6,16 @@ import ./rundown { Rundown }
 pub type Verdict = passed | rejected | loose
 
 // The spec's rule: there's a later tightening, with a loosening by a negative angle between them.
-pub spec fn is_superseded(rejection: Rundown, rundowns: [Rundown]) -> Bool {
+// It's given for a rejection, and holds alike for a pass that's outside its limits.
+pub spec fn is_superseded(earlier: Rundown, rundowns: [Rundown]) -> Bool {
   any loosening in rundowns {
     loosening.outcome is :loosen and loosening.angle.units < 0 and any again in rundowns {
-      again.outcome is :pass | :reject and rejection.time < loosening.time < again.time
+      again.outcome is :pass | :reject and earlier.time < loosening.time < again.time
     }
   }
 }
 
-// Returns the time of the latest loosening that was followed by a tightening. The rejections
+// Returns the time of the latest loosening that was followed by a tightening. The rundowns
 // before it are superseded, and no others.
 pub fn reworked_at(rundowns: [Rundown]) -> Moment? {
   claim every rundown in rundowns {
@@ -25,9 +26,14 @@ pub fn reworked_at(rundowns: [Rundown]) -> Moment? {
   latest(rundowns, rundown => rundown.backs_off() and rundown.time < tightened)
 }
 
-// `rework` is what `reworked_at` returns for the rundown's screw.
+// Returns whether the rundown has been superseded. Here and below, `rework` is what `reworked_at`
+// returns for its screw.
+pub fn precedes_rework(rundown: Rundown, rework: Moment?) -> Bool {
+  rework is some(time) and rundown.time < time
+}
+
 pub fn is_open_rejection(rundown: Rundown, rework: Moment?) -> Bool {
-  rundown.outcome is :reject and not (rework is some(time) and rundown.time < time)
+  rundown.outcome is :reject and not precedes_rework(rundown, rework)
 }
 
 pub fn judge(rundowns: [Rundown]) -> Verdict {
