@@ -193,7 +193,7 @@ fn check_tally(folder: Path, held: Contents) -> Tally {
     last tally.read returned some(counts)
       and result == counts
       and counts.rundowns <= held.histories.size()
-      and counts.releases <= held.releases.size()
+      and counts.releases <= held.releases.ever_made()
   }
 
   tallied = tally.read(folder) else fail tally.missing()
@@ -210,7 +210,7 @@ fn check_tally(folder: Path, held: Contents) -> Tally {
 }
 
 fn Contents.tally(self) -> Tally {
-  Tally { rundowns: @histories.size(), releases: @releases.size() }
+  Tally { rundowns: @histories.size(), releases: @releases.ever_made() }
 }
 
 fn replay(edit held: Contents, saved: [u8]) -> Bool {
@@ -315,7 +315,10 @@ pub fn Journal.release(edit self, unit: Unit, plan: Plan, skipped: Skipped) {
     identical(@held.releases, old @held.releases)
   }
 
-  claim if succeeds { @held.releases.size() == (old @held.releases).size() + 1 }
+  claim if succeeds {
+    @held.releases.ever_made() == (old @held.releases).ever_made() + 1
+  }
+
   claim identical(@held.histories, old @held.histories)
 
   // The log has confirmed the rundowns that it rests on, and one record with just this release.
@@ -339,7 +342,11 @@ pub fn Journal.release(edit self, unit: Unit, plan: Plan, skipped: Skipped) {
 // From now on, a log that lacks any of the rundowns or releases so far counts as damaged. It takes
 // two syncs, unless nothing is new.
 pub fn Journal.update_tally(edit self) {
-  spec due = Tally { rundowns: (old @held.histories).size(), releases: (old @held.releases).size() }
+  spec due = Tally {
+    rundowns: (old @held.histories).size(),
+    releases: (old @held.releases).ever_made(),
+  }
+
   claim before tally.save(_, counts) { counts == due and last wal.BlockingLog.repair returned true }
   claim if succeeds and due != old @tallied { tally.save returned _ }
 

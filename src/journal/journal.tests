@@ -494,7 +494,7 @@ test "a checkpoint keeps each unit's latest plan, and still counts the others" {
   }
 
   expect not has_record(entries)
-  expect released() == released_after[3] and read("store").releases.size() == 3
+  expect released() == released_after[3] and read("store").releases.ever_made() == 3
   expect stored() == Set.of(overlapping_batches()[0] + entries)
 
   _ = keep([])

@@ -22,7 +22,7 @@ pub fn Releases.new() -> Releases {
 }
 
 // Returns how many releases there have ever been, including those that were replaced.
-pub fn Releases.size(self) -> Int {
+pub fn Releases.ever_made(self) -> Int {
   claim result == @by_unit.values().sum(release => release.times)
 
   @total
@@ -37,7 +37,7 @@ pub fn Releases.put(edit self, release: Release) {
     other == release.unit or identical(@by_unit.get(other), (old @by_unit).get(other))
   }
 
-  claim @size() == (old self).size() + release.times - (old self).times(release.unit)
+  claim @ever_made() == (old self).ever_made() + release.times - (old self).times(release.unit)
 
   @total += release.times - @times(release.unit)
   @by_unit[release.unit] = release
