@@ -13,22 +13,26 @@ const patience = 10s  // As long as `io.lock` waits before it says why.
 
 // Returns the store's lock, once each command that was waiting for it has had it or has gone.
 pub fn wait(folder: Path, shared: Bool = false) -> io.Lock {
-  queue = io.Folder.open_to_read("{folder}/")
+  // Without the slash, `io.lock` would make a file if nothing had that name. The queue is opened by
+  // the same path, so that an error from either names the store alike.
+  path: Path = "{folder}/"
+  queue = io.Folder.open_to_read(path)
   place = first_place_behind_all(queue)
   if Disk.lock(queue.handle, place, 1, :shared) is :failed(reason) { fail queue.error("", reason) }
 
-  var waited = 0s
+  var waited = 0s, has_explained = false
   while place > 0 and is_anyone_in(queue, 0, place) {
     pause = if waited < 1s { 1ms } else { 10ms }
     if tasks.sleep(pause) is not :woke { fail queue.error("", :canceled) }
     waited += pause
-    if waited == patience {
+    if waited >= patience and not has_explained {
       Log.line("waiting for {folder}, behind commands that came earlier")
+      has_explained = true
     }
   }
 
   // The place is kept until this returns, and is given up as `queue` closes.
-  io.lock("{folder}/", shared: shared)
+  io.lock(path, shared: shared)
 }
 
 // Two commands that look at the same instant may get the same place, and then either goes first.
