@@ -9,7 +9,8 @@ import command/release
 import command/reports
 import journal/journal
 import journal/turns
-import rules/histories { Screw, Shift }
+import rules/histories { Shift }
+import rules/naming { Screw }
 import rules/units
 import server/wal
 

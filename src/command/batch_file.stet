@@ -2,7 +2,8 @@
 import csv
 import time
 import journal/journal { Batch }
-import rules/histories { Entry, Screw }
+import rules/histories { Entry }
+import rules/naming { Screw }
 import rules/rundown { Angle, Outcome, Rundown, Torque }
 import ./csv_file { Row, next_row, read_header }
 
@@ -105,7 +106,7 @@ fn read_entry(row: Row, now: Moment) -> Entry {
   }
 
   screw = Screw.of(Text(row.cell("screw"))) else fail BadCell.screw
-  if histories.is_deceptive(screw) { fail BadCell.screw }
+  if naming.is_deceptive(screw) { fail BadCell.screw }
 
   moment = time.parse(row.cell("time")) else fail BadCell.time
   if moment > now + max_lead { fail BadCell.future }

@@ -1,7 +1,7 @@
 // Reads a plan, which says what screws a unit has to have, and at what torques.
 import csv
 import rules/fault { Limits }
-import rules/histories { Screw }
+import rules/naming { Position }
 import rules/rundown { Torque }
 import rules/units { Plan }
 import ./csv_file { BadFile, Row, next_row, read_header }
@@ -43,7 +43,7 @@ fn read_rows(text: Str) -> Plan {
 
   claim if succeeds { result.size == read_row.calls.size }
 
-  var reader = csv.reader(text, ','), plan = Map<Screw, Limits>()
+  var reader = csv.reader(text, ','), plan = Map<Position, Limits>()
   names = read_header(edit reader, columns)
   while next_row(edit reader, names.size) {
     planned = read_row(Row { names, cells: reader.row }) catch problem {
@@ -57,7 +57,7 @@ fn read_rows(text: Str) -> Plan {
   Plan.of(plan) else fail BadFile { reason: "it has no rows" }
 }
 
-data Planned { position: Screw, limits: Limits }
+data Planned { position: Position, limits: Limits }
 
 spec fn was_read(planned: Planned) -> Bool { read_row returned planned }
 
@@ -79,8 +79,8 @@ fn read_row(row: Row) -> Planned {
       and Torque.read(high) == result.limits.max
   }
 
-  position = Screw.of(Text(row.cell("position"))) else fail BadRow.position
-  if histories.is_deceptive(position) { fail BadRow.position }
+  position = Position.of(Text(row.cell("position"))) else fail BadRow.position
+  if naming.is_deceptive(position) { fail BadRow.position }
 
   lowest = Torque.read(row.cell("min_torque")) else fail BadRow.torque
   highest = Torque.read(row.cell("max_torque")) else fail BadRow.torque

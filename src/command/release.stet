@@ -3,14 +3,14 @@ pub module
 
 import io
 import journal/journal { Journal }
-import rules/histories { Screw }
-import rules/units { Finding, Index, Plan, Skipped, Unit }
+import rules/naming { Position, Unit }
+import rules/units { Finding, Index, Plan, Skipped }
 import server/wal
 import ./plan_file
 import ./reports
 
 // A unit's name as it's given to a command, which follows the rules for a new screw's.
-pub type Name = Unit where not histories.is_deceptive(it), "isn't a unit's name"
+pub type Name = Unit where not naming.is_deceptive(it), "isn't a unit's name"
 
 pub data BadPlan { reason: Text }
 pub type BadSkip = unknown(Text) | everything
@@ -110,9 +110,9 @@ fn find_skipped(plan: Plan, without: [Text]) -> Skipped {
   claim succeeds == can_skip(plan, without)
   claim if succeeds { is_just(result, without) }
 
-  var skipped = Set<Screw>()
+  var skipped = Set<Position>()
   for name in without {
-    position = Screw.of(name) else fail BadSkip.unknown(name)
+    position = Position.of(name) else fail BadSkip.unknown(name)
     if not plan.has(position) { fail BadSkip.unknown(name) }
     skipped.add(position)
   }
@@ -127,7 +127,7 @@ spec fn can_skip(plan: Plan, without: [Text]) -> Bool {
 }
 
 spec fn is_just(skipped: Skipped, without: [Text]) -> Bool {
-  every position: Screw { skipped.has(position) == without.has(position) }
+  every position: Position { skipped.has(position) == without.has(position) }
 }
 
 // This isn't buffered, so that a crash can leave at most one release kept without its line.

@@ -3,7 +3,8 @@ pub module
 
 import csv
 import rules/fault { Fault }
-import rules/histories { Entry, Histories, Screw, Shift }
+import rules/histories { Entry, Histories, Shift }
+import rules/naming { Screw }
 import rules/releases { Releases, UnitRow }
 import rules/rundown { Rundown }
 import rules/units { Finding }

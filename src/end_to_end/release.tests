@@ -1,7 +1,8 @@
 // What `release` answers and keeps, and what `units` then says.
 import journal/journal
 import rules/fault { Limits }
-import rules/histories { Entry, Screw }
+import rules/histories { Entry }
+import rules/naming { Position, Screw }
 import rules/rundown { Outcome, Rundown }
 import rules/units
 import server/scenarios { CommandResult, run_command, start_command, write_file }
@@ -260,7 +261,7 @@ test "a stored screw or plan with a space beside a slash is still reported" with
   with_empty_store(() => {
     keep_unchecked("V/door /1", :pass)
     scenarios.main_host().run_function(() => {
-      limits = Map<Screw, Limits>.of_pairs([("door /1", Limits { min: 0, max: 5 })])
+      limits = Map<Position, Limits>.of_pairs([("door /1", Limits { min: 0, max: 5 })])
       var engine = journal.open("store")
       engine.release("V", units.Plan.of(limits) else panic("it has a position"), Set())
     })

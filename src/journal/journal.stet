@@ -5,9 +5,10 @@ pub module
 import bytes { Bytes }
 import error
 import io
-import rules/histories { Entry, Histories, Screw }
+import rules/histories { Entry, Histories }
+import rules/naming { Screw, Unit }
 import rules/releases { Release, Releases }
-import rules/units { Plan, Skipped, Unit }
+import rules/units { Plan, Skipped }
 import server/wal
 import ./tally { Tally }
 import ./turns

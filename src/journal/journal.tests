@@ -2,6 +2,7 @@ import file_details
 import sim
 import system { FakeDisk, FakeLog }
 import rules/fault { Limits }
+import rules/naming { Position }
 import rules/rundown { Angle, Outcome, Rundown, Torque }
 
 with Fs, Disk, FileInfo, FileControl = FakeDisk.new()
@@ -438,7 +439,7 @@ test "a store starts private, and then keeps the owner and the readers that it's
 
 fn plan_up_to(highest: Torque) -> Plan {
   limits = Limits { min: 0, max: highest }
-  Plan.of(Map<Screw, Limits>.of_pairs([("door", limits), ("roof", limits), ("tow", limits)]))
+  Plan.of(Map<Position, Limits>.of_pairs([("door", limits), ("roof", limits), ("tow", limits)]))
     else panic("it has a position")
 }
 
@@ -460,7 +461,7 @@ test "any release reads back as it was made" (unit: Unit, plan: Plan, skipped: S
 }
 
 // Unit V is released twice, and the last record of all is its second release.
-fn three_releases() -> List<(Unit, Torque, Screw)> {
+fn three_releases() -> List<(Unit, Torque, Position)> {
   [("V", 1, "tow"), ("W", 2, "tow"), ("V", 3, "roof")]
 }
 

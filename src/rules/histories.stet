@@ -1,23 +1,9 @@
 // Every screw's rundowns, each held once.
 pub module
 
-import unicode
+import ./naming { Screw }
 import ./rundown { Rundown }
 import ./verdict { Verdict }
-
-// A stray space would file a rejection under a screw that nobody asks about.
-pub type Screw = Text where is_screw_name(it), "isn't a screw's name"
-
-pub fn is_screw_name(name: Str) -> Bool {
-  not name.is_empty() and name.trim() == name and not name.chars.any(c => c.is_unsafe_to_print())
-}
-
-// Such a name, or its unit or position, would pass for another, so it's refused wherever one is
-// read. `Screw` can't rule it out, since a store may hold some.
-pub fn is_deceptive(name: Str) -> Bool {
-  name.split('/').any(part => unicode.trim(part).size != part.size)
-    or name.chars.any(c => unicode.is_default_ignorable(c))
-}
 
 pub data Entry { screw: Screw, rundown: Rundown }
 

@@ -26,8 +26,3 @@ test "another screw's loosening clears nothing" {
   histories.add(entry("c", 2, :loosen))
   expect histories.rejected() == ["a"]
 }
-
-test "a name is visible text with no space around it" {
-  expect is_screw_name(each("A", "VIN 17/Türschloß-3"))
-  expect not is_screw_name(each("", " A", "A ", "A\nB", "A\u{1b}[2J"))
-}

@@ -3,7 +3,8 @@
 pub module
 
 import ./histories { Histories }
-import ./units { Finding, Index, Plan, Skipped, Unit }
+import ./naming { Unit }
+import ./units { Finding, Index, Plan, Skipped }
 
 pub type Times = Int where it >= 1
 

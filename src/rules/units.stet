@@ -2,17 +2,16 @@
 pub module
 
 import ./fault { Fault, Limits }
-import ./histories { Histories, Screw, is_screw_name }
+import ./histories { Histories }
+import ./naming { Position, Screw, Unit, screw_at, unit_of }
 import ./rundown { Rundown }
 
-pub type Unit = Text where is_screw_name(it) and not it.has('/'), "isn't a unit's name"
-
-// The limits for each position. A position's name follows the rules for a screw's.
-pub type Plan = Map<Screw, Limits> where not it.is_empty()
+// The limits for each position.
+pub type Plan = Map<Position, Limits> where not it.is_empty()
 
 // The positions that a unit was built without. They needn't have screws, but any that's there after
 // all is judged like the rest.
-pub type Skipped = Set<Screw>
+pub type Skipped = Set<Position>
 
 // Which screws each unit has. A unit's name here is whatever its screws' names begin with, so it
 // may be one that can't be a `Unit`.
@@ -65,16 +64,6 @@ pub spec fn has_a_rundown(held: Histories, unit: Str) -> Bool {
   any screw: Screw {
     unit_of(screw) == unit and not held.rundowns(screw).is_empty()
   }
-}
-
-pub fn unit_of(screw: Screw) -> Str? {
-  claim every unit: Unit { (result == unit) == screw.starts_with("{unit}/") }
-  claim if result is some(name) {
-    not name.is_empty() and not name.has('/') and screw.starts_with("{name}/")
-  }
-
-  (unit, position) = screw.cut('/')
-  if position is none or unit.is_empty() { none } else { unit }
 }
 
 pub data Finding { screw: Screw, fault: Fault }
@@ -198,13 +187,6 @@ fn fault_of(held: Histories, screw: Screw, plan: Plan, skipped: Skipped) -> Faul
   if found is :missing and skipped.has(position) { none } else { found }
 }
 
-fn screw_at(unit: Unit, position: Screw) -> Screw {
-  claim result == "{unit}/{position}"
-  claim unit_of(result) == unit and result.cut('/').1 == position
-
-  Screw.of("{unit}/{position}") else panic("two names and a slash make a name")
-}
-
 proof fn no_faults_is_fit(
   held: Histories,
   unit: Unit,
@@ -245,7 +227,7 @@ proof fn no_fault_is_as_planned(
   unit: Unit,
   plan: Plan,
   skipped: Skipped,
-  position: Screw,
+  position: Position,
   limits: Limits,
   screws: [Screw],
 ) {

@@ -13,8 +13,8 @@ fn held_of(sent: [(Screw, Outcome)]) -> Histories {
   held
 }
 
-fn plan_for(positions: [Screw]) -> Plan {
-  var limits = Map<Screw, Limits>()
+fn plan_for(positions: [Position]) -> Plan {
+  var limits = Map<Position, Limits>()
   for position in positions { limits[position] = Limits { min: 11, max: 13 } }
   Plan.of(limits) else panic("it has a position")
 }
@@ -22,19 +22,13 @@ fn plan_for(positions: [Screw]) -> Plan {
 fn faults(
   sent: [(Screw, Outcome)],
   unit: Unit,
-  positions: [Screw],
-  skipped: [Screw] = [],
+  positions: [Position],
+  skipped: [Position] = [],
 ) -> List<Text> {
   held = held_of(sent)
   Index.new(held)
     .faults(held, unit, plan_for(positions), Set.of(skipped))
     .map(each => "{each.screw} {each.fault}")
-}
-
-test "a unit is the name before the first slash" {
-  expect unit_of(each("V/door/1", "V/", "V//")) == "V"
-  expect unit_of("V /door") == "V "
-  expect unit_of(each("V", "/", "/V/door")) is none
 }
 
 test "planned screws and others are listed together, by name" {
@@ -49,7 +43,7 @@ test "a screw of a unit with a similar name counts for nothing" {
   expect faults([(other, :reject), ("V/a", :pass)], "V", ["a"]).is_empty()
 }
 
-test "any position of any unit names one of its screws" (unit: Unit, position: Screw) {
+test "any position of any unit names one of its screws" (unit: Unit, position: Position) {
   expect faults([], unit, [position]) == ["{unit}/{position} missing"]
   expect faults([(screw_at(unit, position), :pass)], unit, [position]).is_empty()
 }
@@ -62,7 +56,8 @@ test "only the very position that was skipped may lack its screw" {
 test "a screw that's there is judged alike whether or not it was skipped" {
   held = held_of([("V/a", each(Outcome.all))])
   limits = Limits { min: each(12.000, 12.001), max: 13 }
-  plan = Plan.of(Map<Screw, Limits>.of_pairs([("a", limits)])) else panic("it has a position")
+  plan = Plan.of(Map<Position, Limits>.of_pairs([("a", limits)])) else panic("it has a position")
   index = Index.new(held)
-  expect index.faults(held, "V", plan, Set<Screw>.of(["a"])) == index.faults(held, "V", plan, Set())
+  expect index.faults(held, "V", plan, Set<Position>.of(["a"]))
+    == index.faults(held, "V", plan, Set())
 }

@@ -1,0 +1,38 @@
+// The rules for the names of screws, units and positions. The screw VIN7/door/1 is at the position
+// door/1 of the unit VIN7.
+pub module
+
+import unicode
+
+// A stray space would file a rejection under a screw that nobody asks about.
+fn is_name(name: Str) -> Bool {
+  not name.is_empty() and name.trim() == name and not name.chars.any(c => c.is_unsafe_to_print())
+}
+
+pub type Screw = Text where is_name(it), "isn't a screw's name"
+pub type Unit = Text where is_name(it) and not it.has('/'), "isn't a unit's name"
+pub type Position = Text where is_name(it), "isn't a position's name"
+
+// Such a name, or its unit or position, would pass for another, so it's refused wherever one is
+// read. `Screw` can't rule it out, since a store may hold some.
+pub fn is_deceptive(name: Str) -> Bool {
+  name.split('/').any(part => unicode.trim(part).size != part.size)
+    or name.chars.any(c => unicode.is_default_ignorable(c))
+}
+
+pub fn unit_of(screw: Screw) -> Str? {
+  claim every unit: Unit { (result == unit) == screw.starts_with("{unit}/") }
+  claim if result is some(name) {
+    not name.is_empty() and not name.has('/') and screw.starts_with("{name}/")
+  }
+
+  (unit, position) = screw.cut('/')
+  if position is none or unit.is_empty() { none } else { unit }
+}
+
+pub fn screw_at(unit: Unit, position: Position) -> Screw {
+  claim result == "{unit}/{position}"
+  claim unit_of(result) == unit and result.cut('/').1 == position
+
+  Screw.of("{unit}/{position}") else panic("two names and a slash make a name")
+}
