@@ -10,7 +10,7 @@ import command/reports
 import journal/journal
 import journal/turns
 import rules/histories { Shift }
-import rules/naming { Screw }
+import rules/naming { NewUnit, Screw }
 import rules/units
 import server/wal
 
@@ -50,7 +50,7 @@ type Command =
   | release(store: cli.File, plan: cli.File, unit: UnitNames, ReleaseOptions)
   | units(store: cli.File)  // list the units, and show which need recalling
 
-type UnitNames = List<release.Name> where it.size > 0
+type UnitNames = List<NewUnit> where it.size > 0
 
 data ReleaseOptions {
   without: List<cli.AnyText>,  // a position that these units were built without

@@ -3,7 +3,7 @@ import csv
 import time
 import journal/journal { Batch }
 import rules/histories { Entry }
-import rules/naming { Screw }
+import rules/naming { NewScrew }
 import rules/rundown { Angle, Outcome, Rundown, Torque }
 import ./csv_file { Row, next_row, read_header }
 
@@ -72,7 +72,7 @@ fn read_rows(edit batch: Batch, text: Str, now: Moment) {
 }
 
 table BadCell | message: Str {
-  screw       | "the screw has to have a name, with no hidden characters and no space around it or beside a /"
+  screw       | "the screw {naming.requirement}"
   time        | "the time has to be like 2027-01-07T06:00:00Z, with its zone"
   future      | "the time is more than ten minutes in the future, by the station's clock"
   outcome     | "the result has to be pass, reject or loosen"
@@ -105,9 +105,7 @@ fn read_entry(row: Row, now: Moment) -> Entry {
     row.get("time") is some(stamp) and time.parse(stamp) is some(sent) and sent > now + 10m
   }
 
-  screw = Screw.of(Text(row.cell("screw"))) else fail BadCell.screw
-  if naming.is_deceptive(screw) { fail BadCell.screw }
-
+  screw = NewScrew.of(Text(row.cell("screw"))) else fail BadCell.screw
   moment = time.parse(row.cell("time")) else fail BadCell.time
   if moment > now + max_lead { fail BadCell.future }
 

@@ -1,5 +1,6 @@
 import random
 import unicode
+import rules/naming { Screw }
 import ./notes { Note, first_bad_line, noted_file }
 import ./plan_file
 

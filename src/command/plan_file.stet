@@ -1,7 +1,7 @@
 // Reads a plan, which says what screws a unit has to have, and at what torques.
 import csv
 import rules/fault { Limits }
-import rules/naming { Position }
+import rules/naming { NewPosition, Position }
 import rules/rundown { Torque }
 import rules/units { Plan }
 import ./csv_file { BadFile, Row, next_row, read_header }
@@ -62,7 +62,7 @@ data Planned { position: Position, limits: Limits }
 spec fn was_read(planned: Planned) -> Bool { read_row returned planned }
 
 table BadRow | message: Str {
-  position   | "the position has to have a name, with no hidden characters and no space around it or beside a /"
+  position   | "the position {naming.requirement}"
   repeated   | "an earlier row has the same position"
   torque     | "each torque has to be a number in range, with at most 3 decimals"
   reversed   | "the minimum is above the maximum"
@@ -79,9 +79,7 @@ fn read_row(row: Row) -> Planned {
       and Torque.read(high) == result.limits.max
   }
 
-  position = Position.of(Text(row.cell("position"))) else fail BadRow.position
-  if naming.is_deceptive(position) { fail BadRow.position }
-
+  position = NewPosition.of(Text(row.cell("position"))) else fail BadRow.position
   lowest = Torque.read(row.cell("min_torque")) else fail BadRow.torque
   highest = Torque.read(row.cell("max_torque")) else fail BadRow.torque
   if lowest > highest { fail BadRow.reversed }

@@ -3,21 +3,18 @@ pub module
 
 import io
 import journal/journal { Journal }
-import rules/naming { Position, Unit }
+import rules/naming { NewUnit, Position, Unit }
 import rules/units { Finding, Index, Plan, Skipped }
 import server/wal
 import ./plan_file
 import ./reports
-
-// A unit's name as it's given to a command, which follows the rules for a new screw's.
-pub type Name = Unit where not naming.is_deceptive(it), "isn't a unit's name"
 
 pub data BadPlan { reason: Text }
 pub type BadSkip = unknown(Text) | everything
 
 // Returns whether every unit was released. They were all built without the positions in `without`.
 // A journal that can't be written ends the run.
-pub fn run(store: Path, file: Path, names: [Name], without: [Text]) -> Bool {
+pub fn run(store: Path, file: Path, names: [NewUnit], without: [Text]) -> Bool {
   // Each unit is answered in its turn.
   claim before confirm(unit) { names.get(confirm.calls.size + hold.calls.size) == unit }
   claim before hold(unit, _) { names.get(confirm.calls.size + hold.calls.size) == unit }

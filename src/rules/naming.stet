@@ -13,9 +13,18 @@ pub type Screw = Text where is_name(it), "isn't a screw's name"
 pub type Unit = Text where is_name(it) and not it.has('/'), "isn't a unit's name"
 pub type Position = Text where is_name(it), "isn't a position's name"
 
-// Such a name, or its unit or position, would pass for another, so it's refused wherever one is
-// read. `Screw` can't rule it out, since a store may hold some.
-pub fn is_deceptive(name: Str) -> Bool {
+// A name that a file or `release` is given has to be one of these. The types above can't be as
+// strict, since a store may hold deceptive names, and has to go on reporting them.
+pub type NewScrew = Screw where not is_deceptive(it)
+pub type NewUnit = Unit where not is_deceptive(it), "isn't a unit's name"
+pub type NewPosition = Position where not is_deceptive(it)
+
+// What a user is told of a screw or a position that isn't one of those.
+pub const requirement =
+  "has to have a name, with no hidden characters and no space around it or beside a /"
+
+// Such a name, or its unit or position, would pass for another.
+fn is_deceptive(name: Str) -> Bool {
   name.split('/').any(part => unicode.trim(part).size != part.size)
     or name.chars.any(c => unicode.is_default_ignorable(c))
 }
