@@ -29,19 +29,28 @@ fn is_deceptive(name: Str) -> Bool {
     or name.chars.any(c => unicode.is_default_ignorable(c))
 }
 
+// A screw's name, split at its first slash. The parts needn't be a `Unit` and a `Position`: the
+// screw "V /" has the unit "V ", and an empty position.
+pub data Place { unit: Str, position: Str }
+
+// Returns none for a screw that's in no unit.
+pub fn place_of(screw: Screw) -> Place? {
+  (unit, position) = screw.cut('/')
+  if unit.is_empty() { none } else { Place { unit, position: try position } }
+}
+
 pub fn unit_of(screw: Screw) -> Str? {
   claim every unit: Unit { (result == unit) == screw.starts_with("{unit}/") }
   claim if result is some(name) {
     not name.is_empty() and not name.has('/') and screw.starts_with("{name}/")
   }
 
-  (unit, position) = screw.cut('/')
-  if position is none or unit.is_empty() { none } else { unit }
+  place_of(screw)?.unit
 }
 
 pub fn screw_at(unit: Unit, position: Position) -> Screw {
   claim result == "{unit}/{position}"
-  claim unit_of(result) == unit and result.cut('/').1 == position
+  claim unit_of(result) == unit and place_of(result)?.position == position
 
   Screw.of("{unit}/{position}") else panic("two names and a slash make a name")
 }

@@ -3,7 +3,7 @@ pub module
 
 import ./fault { Fault, Limits }
 import ./histories { Histories }
-import ./naming { Position, Screw, Unit, screw_at, unit_of }
+import ./naming { Position, Screw, Unit, place_of, screw_at, unit_of }
 import ./rundown { Rundown }
 
 // The limits for each position.
@@ -182,7 +182,7 @@ fn fault_of(held: Histories, screw: Screw, plan: Plan, skipped: Skipped) -> Faul
     }
   }
 
-  position = try screw.cut('/').1
+  position = try place_of(screw)?.position
   found = try fault.find(held.rundowns(screw), plan.get(position))
   if found is :missing and skipped.has(position) { none } else { found }
 }
