@@ -15,29 +15,9 @@ const max_lead = 10m
 // Adds the file's rundowns to the batch. If it fails, the batch holds only some of them.
 pub fn read_into(edit batch: Batch, contents: [u8], now: Moment) {
   // The rows are read from all of the file, and it has to end in a line break.
-  claim before read_rows(_, rows, _) { rows.bytes == contents and contents.ends_with("\n") }
-  claim if succeeds { read_rows returned _ }
+  claim before csv.reader(source, _) { source.bytes == contents and contents.ends_with("\n") }
 
-  claim every entry: Entry {
-    if succeeds {
-      batch.entries.has(entry) == ((old batch.entries).has(entry) or was_read(entry))
-    }
-  }
-
-  claim every entry: Entry {
-    if was_read(entry) { entry.rundown.time <= now + 10m }
-  }
-
-  read_rows(edit batch, csv_file.text_of(contents), now) catch csv.ParseError(e) {
-    fail csv_file.bad_line(e.line, e.kind.message().text())
-  }
-}
-
-pub spec fn was_read(entry: Entry) -> Bool { read_entry returned entry }
-
-fn read_rows(edit batch: Batch, text: Str, now: Moment) {
   // No row is skipped, good or bad. The two other calls of `next` find the header and the end.
-  claim before csv.reader(source, _) { source == text }
   claim if succeeds {
     last csv.Reader.next returned false
       and read_entry.calls.size == csv.Reader.next.calls.size - 2
@@ -58,7 +38,12 @@ fn read_rows(edit batch: Batch, text: Str, now: Moment) {
     }
   }
 
-  var reader = csv.reader(text, ',')
+  // None of them is from the future.
+  claim every entry: Entry {
+    if was_read(entry) { entry.rundown.time <= now + 10m }
+  }
+
+  var reader = csv.reader(csv_file.text_of(contents), ',')
   names = read_header(edit reader, columns)
   while next_row(edit reader, names.size) {
     invariant read_entry.calls.size == csv.Reader.next.calls.size - 1
@@ -70,6 +55,8 @@ fn read_rows(edit batch: Batch, text: Str, now: Moment) {
     batch.add(entry)
   }
 }
+
+pub spec fn was_read(entry: Entry) -> Bool { read_entry returned entry }
 
 table BadCell | message: Str {
   screw       | "the screw {naming.requirement}"

@@ -1,4 +1,5 @@
-// The rules on lines and columns, for any CSV file that a command is given.
+// The rules on lines and columns, for any CSV file that a command is given. Whatever is wrong with
+// one, the failure is a `BadFile`.
 import csv
 
 const line_break = "a cell has a line break in it, which a stray quote can cause"
@@ -6,6 +7,9 @@ const line_break = "a cell has a line break in it, which a stray quote can cause
 pub data BadFile { reason: Text }
 
 pub fn bad_line(line: Int, problem: Str) -> BadFile { BadFile { reason: "line {line}: {problem}" } }
+
+// Words the problem as the CSV library does.
+fn bad_csv(line: Int, kind: csv.ErrorKind) -> BadFile { bad_line(line, kind.message().text()) }
 
 pub fn text_of(contents: [u8]) -> Str {
   // A line that was cut short can still look right, as an angle of 12 does in place of 125.
@@ -26,9 +30,9 @@ pub fn read_header(edit reader: csv.Reader, columns: [Text]) -> List<Text> {
 
   claim if succeeds { hides_no_row(result) }
 
-  names: List<Text> = if next_line(edit reader) { reader.row } else { [] }
+  names: List<Text> = if read_cells(edit reader) { reader.row } else { [] }
   if columns.any(column => names.count(name => name == column) > 1) {
-    fail csv.ParseError { line: reader.line, kind: :duplicate_column }
+    fail bad_csv(reader.line, :duplicate_column)
   }
 
   if columns.first_where(column => not names.has(column)) is some(column) {
@@ -43,22 +47,17 @@ pub fn next_row(edit reader: csv.Reader, width: Size) -> Bool {
   claim if succeeds and result { reader.row.size == width and hides_no_row(reader.row) }
 
   reader.max_cells = width  // So that a line full of commas can't use up the memory.
-  has_row = next_line(edit reader) catch csv.ParseError { kind: :too_many_cells, line } {
-    fail csv.ParseError { line, kind: :wrong_cell_count }
-  }
-
-  if has_row and reader.row.size != width {
-    fail csv.ParseError { line: reader.line, kind: :wrong_cell_count }
-  }
-
+  has_row = read_cells(edit reader)
+  if has_row and reader.row.size != width { fail bad_csv(reader.line, :wrong_cell_count) }
   has_row
 }
 
-// Reads a row as `reader.next` does, but refuses one that doesn't end on the line where it begins.
-fn next_line(edit reader: csv.Reader) -> Bool {
+// Reads the header's or a row's cells into `reader.row`, and returns false at the end of the file.
+// They have to end on the line where they begin.
+fn read_cells(edit reader: csv.Reader) -> Bool {
   has_row = reader.next() catch e {
     if e.line > reader.line { fail bad_line(reader.line, line_break) }
-    fail e
+    fail bad_csv(e.line, if e.kind is :too_many_cells { :wrong_cell_count } else { e.kind })
   }
 
   if has_row and reader.row.any(cell => cell.has('\n') or cell.has('\r')) {

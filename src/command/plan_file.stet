@@ -10,17 +10,9 @@ const columns: List<Text> = ["position", "min_torque", "max_torque"]
 
 pub fn read(contents: [u8]) -> Plan {
   // The rows are read from all of the file, and it has to end in a line break.
-  claim before read_rows(rows) { rows.bytes == contents and contents.ends_with("\n") }
-  claim if succeeds { last read_rows returned rows and identical(rows, result) }
+  claim before csv.reader(source, _) { source.bytes == contents and contents.ends_with("\n") }
 
-  read_rows(csv_file.text_of(contents)) catch csv.ParseError(e) {
-    fail csv_file.bad_line(e.line, e.kind.message().text())
-  }
-}
-
-fn read_rows(text: Str) -> Plan {
   // No row is skipped, good or bad. The two other calls of `next` find the header and the end.
-  claim before csv.reader(source, _) { source == text }
   claim if succeeds {
     last csv.Reader.next returned false
       and read_row.calls.size == csv.Reader.next.calls.size - 2
@@ -43,7 +35,7 @@ fn read_rows(text: Str) -> Plan {
 
   claim if succeeds { result.size == read_row.calls.size }
 
-  var reader = csv.reader(text, ','), plan = Map<Position, Limits>()
+  var reader = csv.reader(csv_file.text_of(contents), ','), plan = Map<Position, Limits>()
   names = read_header(edit reader, columns)
   while next_row(edit reader, names.size) {
     planned = read_row(Row { names, cells: reader.row }) catch problem {
