@@ -4,6 +4,7 @@ import error
 import io
 import system
 import time
+import command/csv_file { BadFile }
 import command/ingest
 import command/release
 import command/reports
@@ -80,7 +81,11 @@ fn run(command: Command) -> u8 {
     }
     :release(store, plan, names, options) => {
       without = options.without.map(position => position.text())
-      if not release.run(folder(store), plan.path(), names, without) { return 1 }
+      is_all_released = release.run(folder(store), plan.path(), names, without) catch BadFile(bad) {
+        return report(2, "the plan was refused: {bad.reason}")
+      }
+
+      if not is_all_released { return 1 }
     }
     :units(store) => {
       held = journal.read(folder(store))
@@ -106,7 +111,6 @@ fn main() -> u8 {
     match e {
       io.Error { reason: :closed, .. } => 141  // The reader went away, as `head` does.
       io.Error(failure) => report(2, "{failure}")
-      release.BadPlan(bad) => report(2, "the plan was refused: {bad.reason}")
       release.BadSkip(:unknown(position)) => report(2, "the plan has no position \"{position}\"")
       release.BadSkip(:everything) => report(2, "--without can't skip all of the plan's positions")
       error.Error(failure) => report(2, failure.operator_message())

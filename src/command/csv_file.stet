@@ -1,17 +1,26 @@
 // The rules on lines and columns, for any CSV file that a command is given. Whatever is wrong with
 // one, the failure is a `BadFile`.
+pub module
+
 import csv
+import io
 
 const line_break = "a cell has a line break in it, which a stray quote can cause"
 
 pub data BadFile { reason: Text }
 
-pub fn bad_line(line: Int, problem: Str) -> BadFile { BadFile { reason: "line {line}: {problem}" } }
+internal fn bad_line(line: Int, problem: Str) -> BadFile {
+  BadFile { reason: "line {line}: {problem}" }
+}
 
 // Words the problem as the CSV library does.
 fn bad_csv(line: Int, kind: csv.ErrorKind) -> BadFile { bad_line(line, kind.message().text()) }
 
-pub fn text_of(contents: [u8]) -> Str {
+internal fn read_file(file: Path) -> List<u8> {
+  io.read(file) catch e { fail BadFile { reason: "{e}" } }
+}
+
+internal fn text_of(contents: [u8]) -> Str {
   // A line that was cut short can still look right, as an angle of 12 does in place of 125.
   if not contents.ends_with("\n") {
     fail BadFile { reason: "it doesn't end with a line break, so it may be half written" }
@@ -22,7 +31,7 @@ pub fn text_of(contents: [u8]) -> Str {
 
 // Returns the names of all the columns, which have to include `columns`. `csv.named_reader` would
 // refuse any repeated name, even of a column that's ignored.
-pub fn read_header(edit reader: csv.Reader, columns: [Text]) -> List<Text> {
+internal fn read_header(edit reader: csv.Reader, columns: [Text]) -> List<Text> {
   // There's no doubt about which cell holds each of the fields that are used.
   claim if succeeds {
     every column in columns { result.count(name => name == column) == 1 }
@@ -43,7 +52,7 @@ pub fn read_header(edit reader: csv.Reader, columns: [Text]) -> List<Text> {
 }
 
 // Returns false at the end of the file. A row has to have `width` cells.
-pub fn next_row(edit reader: csv.Reader, width: Size) -> Bool {
+internal fn next_row(edit reader: csv.Reader, width: Size) -> Bool {
   claim if succeeds and result { reader.row.size == width and hides_no_row(reader.row) }
 
   reader.max_cells = width  // So that a line full of commas can't use up the memory.
@@ -72,9 +81,9 @@ spec fn hides_no_row(cells: [Text]) -> Bool {
   every cell in cells { not cell.has('\n') and not cell.has('\r') }
 }
 
-pub data Row { names: [Text], cells: [Text] }
+internal data Row { names: [Text], cells: [Text] }
 
-pub fn Row.get(self, column: Str) -> Str? {
+internal fn Row.get(self, column: Str) -> Str? {
   claim if result is some(text) {
     any at, name in @names { name == column and at < @cells.size and @cells[at] == text }
   }
@@ -82,6 +91,6 @@ pub fn Row.get(self, column: Str) -> Str? {
   try @cells.get(try @names.find_where(name => name == column))
 }
 
-pub fn Row.cell(self, column: Str) -> Str {
+internal fn Row.cell(self, column: Str) -> Str {
   @get(column) else panic("the header was checked for every column")
 }

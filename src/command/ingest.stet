@@ -121,7 +121,7 @@ fn read_batch(file: Path) -> Batch {
       and every entry in result.entries { entry.rundown.time <= now + 10m }
   }
 
-  contents = io.read(file) catch e { fail BadFile { reason: "{e}" } }
+  contents = csv_file.read_file(file)
   var batch = Batch.new()
 
   // The clock is read after the file, and for each one, since a run may wait or take a long time.

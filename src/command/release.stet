@@ -6,14 +6,14 @@ import journal/journal { Journal }
 import rules/naming { NewUnit, Position, Unit }
 import rules/units { Finding, Index, Plan, Skipped }
 import server/wal
+import ./csv_file
 import ./plan_file
 import ./reports
 
-pub data BadPlan { reason: Text }
 pub type BadSkip = unknown(Text) | everything
 
 // Returns whether every unit was released. They were all built without the positions in `without`.
-// A journal that can't be written ends the run.
+// A bad plan is a `BadFile`, and a journal that can't be written ends the run.
 pub fn run(store: Path, file: Path, names: [NewUnit], without: [Text]) -> Bool {
   // Each unit is answered in its turn.
   claim before confirm(unit) { names.get(confirm.calls.size + hold.calls.size) == unit }
@@ -99,8 +99,7 @@ fn read_plan(file: Path) -> Plan {
     last plan_file.read returned plan and identical(plan, result)
   }
 
-  contents = io.read(file) catch e { fail BadPlan { reason: "{e}" } }
-  plan_file.read(contents) catch bad { fail BadPlan { reason: bad.reason } }
+  plan_file.read(csv_file.read_file(file))
 }
 
 fn find_skipped(plan: Plan, without: [Text]) -> Skipped {
