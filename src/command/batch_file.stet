@@ -1,7 +1,7 @@
 // Reads the CSV files that the line controller drops.
 import csv
 import time
-import journal/journal { Batch }
+import journal/batch { Batch }
 import rules/histories { Entry }
 import rules/naming { NewScrew }
 import rules/rundown { Angle, Outcome, Rundown, Torque }

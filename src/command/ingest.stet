@@ -3,7 +3,8 @@ pub module
 
 import io
 import printf
-import journal/journal { Batch, Journal, Receipt }
+import journal/batch { Batch }
+import journal/journal { Journal, Receipt }
 import rules/histories { Entry }
 import server/wal
 import ./batch_file

@@ -1,4 +1,5 @@
 // What `release` answers and keeps, and what `units` then says.
+import journal/batch { Batch }
 import journal/journal
 import rules/fault { Limits }
 import rules/histories { Entry }
@@ -234,7 +235,7 @@ test "a bad screw at a skipped position holds or recalls its unit" with scenario
 // Keeps a rundown under a name that only an earlier build's `ingest` would accept.
 fn keep_unchecked(screw: Screw, outcome: Outcome) {
   scenarios.main_host().run_function(() => {
-    var engine = journal.open("store"), batch = journal.Batch.new()
+    var engine = journal.open("store"), batch = Batch.new()
     batch.add(Entry {
       screw,
       rundown: Rundown { time: Moment.epoch(), outcome, torque: 1, angle: 2 },

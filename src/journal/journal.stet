@@ -10,6 +10,7 @@ import rules/naming { Screw, Unit }
 import rules/releases { Release, Releases }
 import rules/units { Plan, Skipped }
 import server/wal
+import ./batch { Batch }
 import ./tally { Tally }
 import ./turns
 
@@ -27,28 +28,6 @@ pub data Contents { histories: Histories, releases: Releases }
 fn Contents.new() -> Contents {
   Contents { histories: Histories.new(), releases: Releases.new() }
 }
-
-// Rundowns that have been read but not kept. It ends in `Journal.commit` or in `abandon`.
-pub unique type Batch { pub readonly entries: Set<Entry>, pub readonly size: Size } must finish
-
-pub fn Batch.new() -> Batch {
-  claim result.entries.is_empty() and result.size == 0
-
-  Batch { entries: Set(), size: 0 }
-}
-
-pub fn Batch.add(edit self, entry: Entry) {
-  claim every other: Entry {
-    @entries.has(other) == (other == entry or (old @entries).has(other))
-  }
-
-  claim @size == old @size + 1
-
-  @entries.add(entry)
-  @size += 1
-}
-
-pub fn Batch.abandon(take self) { Batch { .. } = take self }
 
 // The acknowledgment of a batch. Only `Journal.commit` can make one.
 pub type Receipt { pub readonly added: Int, pub readonly repeated: Int }
@@ -294,7 +273,8 @@ pub fn Journal.commit(edit self, take batch: Batch) -> Receipt {
       and result.added + result.repeated == old batch.size
   }
 
-  Batch { entries, size } = take batch
+  size = batch.size
+  entries = batch.into_entries()
 
   // After a crash, even the repeats may not be safe on disk until the log has been repaired.
   repair(edit @log)
