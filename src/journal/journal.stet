@@ -2,32 +2,22 @@
 // one record of the log, so a crash leaves all of it or none.
 pub module
 
-import bytes { Bytes }
+import bytes
 import error
 import io
-import rules/histories { Entry, Histories }
-import rules/naming { Screw, Unit }
-import rules/releases { Release, Releases }
+import rules/histories { Entry }
+import rules/naming { Unit }
+import rules/releases { Release }
 import rules/units { Plan, Skipped }
 import server/wal
 import ./batch { Batch }
+import ./checkpoint { dump_histories, dump_releases }
+import ./record { Contents, Record, has_gained, replay }
 import ./tally { Tally }
 import ./turns
 
 const log_name = "rundowns"
 const log_files: List<Text> = ["{log_name}.0", "{log_name}.1"]
-
-// A batch, one screw's part of a checkpoint, or a release. An empty one means nothing.
-data Record { entries: List<Entry>, release: Release? = none }
-
-Record is Bytes { is_saved = true }
-
-// All that a store holds.
-pub data Contents { histories: Histories, releases: Releases }
-
-fn Contents.new() -> Contents {
-  Contents { histories: Histories.new(), releases: Releases.new() }
-}
 
 // The acknowledgment of a batch. Only `Journal.commit` can make one.
 pub type Receipt { pub readonly added: Int, pub readonly repeated: Int }
@@ -189,46 +179,6 @@ fn check_tally(folder: Path, held: Contents) -> Tally {
   tallied
 }
 
-fn Contents.tally(self) -> Tally {
-  Tally { rundowns: @histories.size(), releases: @releases.ever_made() }
-}
-
-fn replay(edit held: Contents, saved: [u8]) -> Bool {
-  // A record of ours is accepted, and adds its rundowns and no others.
-  claim every written: Record {
-    if bytes.spells(saved, written) {
-      result and every entry: Entry {
-        held.histories.has(entry) == ((old held.histories).has(entry) or written.entries.has(entry))
-      }
-    }
-  }
-
-  // It changes no release but its own, which it keeps.
-  claim every written: Record {
-    if bytes.spells(saved, written) {
-      if written.release is some(release) {
-        has_gained(held.releases, old held.releases, release)
-      } else {
-        identical(held.releases, old held.releases)
-      }
-    }
-  }
-
-  // Anything else is refused, and not skipped.
-  claim result == (bytes.try_decode<Record>(saved) is not none)
-
-  record = bytes.try_decode<Record>(saved) else return false
-  held.histories.add_all(record.entries)
-  if record.release is some(release) { held.releases.put(release) }
-  true
-}
-
-spec fn has_gained(now: Releases, earlier: Releases, release: Release) -> Bool {
-  now.by_unit.get(release.unit) == release and every other: Unit {
-    other == release.unit or identical(now.by_unit.get(other), earlier.by_unit.get(other))
-  }
-}
-
 // Returns once all of the batch would survive a power loss.
 pub fn Journal.commit(edit self, take batch: Batch) -> Receipt {
   // A commit adds the batch's rundowns and nothing else. If it fails, it adds nothing.
@@ -356,71 +306,13 @@ fn Journal.append(edit self, record: Record) {
 fn Journal.checkpoint_if_due(edit self) {
   claim wal.BlockingLog.checkpoint_if_due called
   claim identical(@held, old @held)
-  claim before dump(dumped, _) { identical(dumped, old @held.histories) }
+  claim before dump_histories(dumped, _) { identical(dumped, old @held.histories) }
   claim before dump_releases(dumped, _) { identical(dumped, old @held.releases) }
 
   @log.checkpoint_if_due(put => {
-    claim dump returned _ and dump_releases returned _
+    claim dump_histories returned _ and dump_releases returned _
 
-    dump(@held.histories, put)
+    dump_histories(@held.histories, put)
     dump_releases(@held.releases, put)
   })
 }
-
-fn dump(held: Histories, put: fn([u8])) {
-  // A checkpoint loses no rundown.
-  claim every entry: Entry {
-    if held.has(entry) { was_put(entry) }
-  }
-
-  // And it makes none up.
-  claim before put_record(record, _) {
-    record.release is none and every entry in record.entries { held.has(entry) }
-  }
-
-  screws = held.screws()
-  for at, screw in screws {
-    invariant every entry: Entry {
-      if held.has(entry) and screws[..at].has(entry.screw) { was_put(entry) }
-    }
-
-    put_record(record_of(held, screw), put)
-  }
-}
-
-spec fn was_put(entry: Entry) -> Bool {
-  any put_record(record, _) returned _ { record.entries.has(entry) }
-}
-
-fn record_of(held: Histories, screw: Screw) -> Record {
-  claim every entry: Entry {
-    result.entries.has(entry) == (entry.screw == screw and held.has(entry))
-  }
-
-  Record { entries: held.rundowns(screw).map(rundown => Entry { screw, rundown }) }
-}
-
-fn dump_releases(kept: Releases, put: fn([u8])) {
-  // A checkpoint has each unit's latest release, and no other.
-  claim every _, release in kept.by_unit {
-    any put_record(record, _) returned _ { record.release == release }
-  }
-
-  claim before put_record(record, _) {
-    record.entries.is_empty()
-      and record.release is some(release)
-      and kept.by_unit.get(release.unit) == release
-  }
-
-  for _, release in kept.by_unit { put_record(Record { entries: [], release }, put) }
-}
-
-fn put_record(record: Record, put: fn([u8])) {
-  claim before put_bytes(saved, _) { bytes.spells(saved, record) }
-  claim put_bytes called
-
-  put_bytes(bytes.encode(record), put)
-}
-
-// A claim can't name the calls of `put`, so it names this function's.
-fn put_bytes(saved: [u8], put: fn([u8])) { put(saved) }

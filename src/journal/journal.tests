@@ -1,8 +1,9 @@
+import bytes { Bytes }
 import file_details
 import sim
 import system { FakeDisk, FakeLog }
 import rules/fault { Limits }
-import rules/naming { Position }
+import rules/naming { Position, Screw }
 import rules/rundown { Angle, Outcome, Rundown, Torque }
 
 with Fs, Disk, FileInfo, FileControl = FakeDisk.new()
@@ -363,8 +364,8 @@ test "a checkpoint from an earlier version, which begins with an empty record, s
     journal.log.set_checkpoint_size(1)
     journal.update_tally()
     journal.log.checkpoint_if_due(put => {
-      put_record(Record { entries: [] }, put)
-      dump(journal.held.histories, put)
+      put(bytes.encode(Record { entries: [] }))
+      dump_histories(journal.held.histories, put)
     })
   }
 
