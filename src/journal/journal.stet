@@ -12,12 +12,12 @@ import rules/units { Plan, Skipped }
 import server/wal
 import ./batch { Batch }
 import ./checkpoint { dump_histories, dump_releases }
-import ./record { Contents, Record, has_gained, replay }
+import ./damage { check_tally }
+import ./loading { load, replay_and_check }
+import ./log_files { log_name }
+import ./record { Contents, Record, has_gained }
 import ./tally { Tally }
 import ./turns
-
-const log_name = "rundowns"
-const log_files: List<Text> = ["{log_name}.0", "{log_name}.1"]
 
 // The acknowledgment of a batch. Only `Journal.commit` can make one.
 pub type Receipt { pub readonly added: Int, pub readonly repeated: Int }
@@ -54,7 +54,7 @@ pub fn open(folder: Path) -> Journal {
   // store's tally is saved even if it's there already, since a killed run may not have synced it.
   if load(folder) is none { tally.save(folder, Tally {}) }
 
-  is_new = is_log_blank(folder)
+  is_new = log_files.are_blank(folder)
   var journal = open_log(folder, lock)
 
   // The log only tells the user that it's new, as after a mistyped name, when it's first written.
@@ -78,19 +78,13 @@ pub fn open_existing(folder: Path) -> Journal {
   lock = turns.wait(folder)
 
   // Opening a blank log writes its first lines, which would be to finish making the store.
-  if load(folder) is none or is_log_blank(folder) { fail no_store() }
+  if load(folder) is none or log_files.are_blank(folder) { fail no_store() }
   open_log(folder, lock)
 }
 
 fn open_log(folder: Path, take lock: io.Lock) -> Journal {
-  var held = Contents.new()
-  log = wal.open_blocking(folder, log_name, record => {
-    claim last replay(_, saved) returned result and saved == record
-
-    replay(edit held, record)
-  })
-
-  tallied = check_tally(folder, held)
+  (log, held, tallied) =
+    replay_and_check(folder, apply => wal.open_blocking(folder, log_name, apply))
   Journal { folder, tallied, log, held, lock }
 }
 
@@ -112,71 +106,6 @@ pub fn read(folder: Path) -> Contents {
 
 fn no_store() -> error.Error {
   error.failed("there's no store in that folder", :missing, :store)
-}
-
-// Changes nothing. It returns none if no store has been made, and fails if the store is damaged.
-fn load(folder: Path) -> Contents? {
-  claim never uses files except [files.read]
-  claim if succeeds and result is some(held) {
-    last check_tally(_, checked) returned _ and identical(checked, held)
-  }
-
-  // A store is made in this order: a tally of 0, the log's two empty files, and then their
-  // contents. Only what a crash could leave of that is taken for no store.
-  tallied = tally.read(folder) else {
-    if log_files.any(name => io.exists("{folder}/{name}")) { fail tally.missing() }
-    return none
-  }
-
-  var held = Contents.new()
-  wal.read(folder, log_name, record => {
-    claim last replay(_, saved) returned result and saved == record
-
-    replay(edit held, record)
-  }) catch error.Error(e) {
-    if e.cause is :damaged {
-      fail tally.damaged(
-        "its log can't be read, so restore a copy, or ingest the batches into a new store"
-      )
-    }
-
-    if e.cause is not :missing { fail e }
-    if tallied != Tally {} or not is_log_blank(folder) {
-      fail tally.damaged("a file of its log is missing")
-    }
-
-    return none
-  }
-
-  _ = check_tally(folder, held)
-  held
-}
-
-// Returns whether each of the log's files is missing or empty.
-fn is_log_blank(folder: Path) -> Bool {
-  not log_files.any(name => io.stat("{folder}/{name}") is some(file) and file.size > 0)
-}
-
-// Returns the tally, and fails if the store has lost either that or some of what it counts.
-fn check_tally(folder: Path, held: Contents) -> Tally {
-  claim if succeeds {
-    last tally.read returned some(counts)
-      and result == counts
-      and counts.rundowns <= held.histories.size()
-      and counts.releases <= held.releases.ever_made()
-  }
-
-  tallied = tally.read(folder) else fail tally.missing()
-  found = held.tally()
-  if found.rundowns < tallied.rundowns {
-    fail tally.damaged("it has {found.rundowns} of its {tallied.rundowns} rundowns")
-  }
-
-  if found.releases < tallied.releases {
-    fail tally.damaged("it has {found.releases} of its {tallied.releases} releases")
-  }
-
-  tallied
 }
 
 // Returns once all of the batch would survive a power loss.

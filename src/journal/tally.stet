@@ -1,15 +1,17 @@
 // A file beside the log that says how much it had when a batch or a release was last confirmed. A
 // log that has lost its end looks just like one that a crash interrupted, except that it has less.
-import error
 import io
 
 // It's saved as one line. The releases follow a space, and are left out if there are none.
-pub data Tally { rundowns: Int = 0, releases: Int = 0 }
+internal data Tally { rundowns: Int = 0, releases: Int = 0 }
+
+// The file is there, but isn't a tally.
+internal data Garbled {}
 
 // Returns none if there's no tally.
-pub fn read(folder: Path) -> Tally? {
+internal fn read(folder: Path) -> Tally? {
   saved = io.read("{folder}/tally") catch io.Error { reason: :missing, .. } { return none }
-  parse(saved) else fail damaged("its tally can't be read")
+  parse(saved) else fail Garbled {}
 }
 
 fn parse(saved: [u8]) -> Tally? {
@@ -24,14 +26,8 @@ fn Tally.line(self) -> Text {
 }
 
 // All that it counts has to be safe on disk, or a crash would look like damage.
-pub fn save(folder: Path, counts: Tally) {
+internal fn save(folder: Path, counts: Tally) {
   // Like the log, it starts private, and then keeps whatever access it's given.
   file: Path = "{folder}/tally"
   if io.exists(file) { io.save(file, counts.line()) } else { io.save_private(file, counts.line()) }
 }
-
-pub fn damaged(reason: error.Sentence) -> error.Error {
-  error.failed("the journal is damaged: {reason}", :damaged, :store)
-}
-
-pub fn missing() -> error.Error { damaged("its tally is missing") }
