@@ -206,8 +206,8 @@ test "a batch that's sent again after a kill is only acknowledged once it's safe
   }
 }
 
-// Fills the store, and returns the name of the file that has its log.
-fn fill_store(has_checkpoint: Bool) -> Text {
+// Keeps the first two batches. A checkpoint between them moves the log to its other file.
+fn fill_store(has_checkpoint: Bool) {
   {
     var journal = open("store")
     _ = journal.commit(batch_of(overlapping_batches()[0]))
@@ -216,7 +216,6 @@ fn fill_store(has_checkpoint: Bool) -> Text {
   }
 
   _ = keep(overlapping_batches()[1])
-  if has_checkpoint { "store/rundowns.1" } else { "store/rundowns.0" }
 }
 
 fn store_files() -> List<(Text, List<u8>)> {
@@ -232,53 +231,69 @@ fn expect_damage() {
   expect store_files() == found
 }
 
-test "a log that's cut short or has a wrong byte is damaged" {
-  file = fill_store(each(false, true))
-  var saved = copy Fs.files.get(file) else panic("the log is in this file")
+// After the last record of a log there's only a line that gives its length, and then padding.
+data SavedRecord { file: Path, start: Int, end: Int }
 
-  // After the last record there's only a line that gives the log's length, and then padding.
-  last_record = bytes.encode(Record { entries: overlapping_batches()[1][1..] })
-  end = (saved.find_bytes(last_record) else panic("it was appended")) + last_record.size
-  at = each(0..end)
+fn find_record(record: Record) -> SavedRecord {
+  saved = bytes.encode(record)
+  for (name, contents) in store_files() {
+    if contents.find_bytes(saved) is some(start) {
+      return SavedRecord { file: "store/{name}", start, end: start + saved.size }
+    }
+  }
+
+  panic("it was appended")
+}
+
+// Returns where the log has the last record that `fill_store` added.
+fn last_batch() -> SavedRecord {
+  find_record(Record { entries: overlapping_batches()[1][1..] })
+}
+
+fn cut_short(file: Path, size: Int) { io.save(file, io.read(file)[..size]) }
+
+// Tries both ways to spoil a byte: ending the file there, and changing one of its bits.
+fn cut_or_change(file: Path, at: Int) {
+  var saved = io.read(file)
   if each(false, true) { saved.truncate(at) } else { saved[at] ^= 1 }
-  Fs.write_file(file, saved)
+  io.save(file, saved)
+}
+
+test "a log that's cut short or has a wrong byte is damaged" {
+  fill_store(each(false, true))
+  last = last_batch()
+  cut_or_change(last.file, each(0..last.end))
   expect_damage()
 }
 
 test "once the tally is reset, a cut log either opens with whole batches or says what to do" {
-  has_checkpoint = each(false, true)
-  file = fill_store(has_checkpoint)
-  var saved = copy Fs.files.get(file) else panic("the log is in this file")
-  last_record = bytes.encode(Record { entries: overlapping_batches()[1][1..] })
-  start = saved.find_bytes(last_record) else panic("it was appended")
-  size = each(0..start + last_record.size)
-  saved.truncate(size)
-  Fs.write_file(file, saved)
+  fill_store(each(false, true))
+  last = last_batch()
+  size = each(0..last.end)
+  cut_short(last.file, size)
   io.save("store/tally", "0\n")
 
   _ = read("store") catch error.Error(e) {
-    expect size < start
+    expect size < last.start
     expect e.operator_message().ends_with("restore a copy, or ingest the batches into a new store")
     return expect_damage()
   }
 
-  expect stored() == first_batches(1) or (size < start and stored().is_empty())
+  expect stored() == first_batches(1) or (size < last.start and stored().is_empty())
   for entries in overlapping_batches() { _ = keep(entries) }
   expect stored() == first_batches(3)
 }
 
 test "opening a damaged store keeps what's left of its last batch" {
   _ = keep(List.filled_by(500, second => entry("a", second)))
-  var saved = io.read("store/rundowns.0")
-  saved.truncate(8000)
-  io.save("store/rundowns.0", saved)
+  cut_short("store/rundowns.0", 8000)
 
   expect open("store") fails error.Error { cause: :damaged, .. }
-  expect io.read("store/rundowns.0").size == saved.size
+  expect io.read("store/rundowns.0").size == 8000
 }
 
 test "a log that has lost either of its files, or both, is damaged" {
-  _ = fill_store(each(false, true))
+  fill_store(each(false, true))
   for name in each("rundowns.0", "rundowns.1", "rundowns.0 rundowns.1").words() {
     io.remove("store/{name}")
   }
@@ -287,7 +302,7 @@ test "a log that has lost either of its files, or both, is damaged" {
 }
 
 test "a tally that's missing or cut short is damage" {
-  _ = fill_store(each(false, true))
+  fill_store(each(false, true))
   expect io.read_text("store/tally") == "4\n"
   match each(none, some(""), some("4"), some("\n"), some("-4\n")) {
     some(text) => io.save("store/tally", text)
@@ -298,12 +313,11 @@ test "a tally that's missing or cut short is damage" {
 }
 
 test "a copy without its tally gives no verdicts, however much of the log it has" {
-  file = fill_store(each(false, true))
+  fill_store(each(false, true))
   io.remove("store/tally")
-  var saved = copy Fs.files.get(file) else panic("the log is in this file")
-  end = saved.find_last_where(byte => byte != 0) else panic("it has records")
-  saved.truncate(each(0..=end))
-  Fs.write_file(file, saved)
+  file = last_batch().file
+  end = io.read(file).find_last_where(byte => byte != 0) else panic("it has records")
+  cut_short(file, each(0..=end))
   expect_damage()
 }
 
@@ -326,7 +340,7 @@ fn harm(file: Path, how: Harm) {
 }
 
 test "whatever its files have been through, a store is either read or left alone" {
-  if each(false, true) { _ = fill_store(each(false, true)) } else { _ = open("store") }
+  if each(false, true) { fill_store(each(false, true)) } else { _ = open("store") }
   whole = stored()
 
   for name in ["rundowns.0", "rundowns.1", "tally"] { harm("store/{name}", each(Harm.all)) }
@@ -547,13 +561,8 @@ test "a log that has lost a release is damaged, even if the unit had an earlier 
     journal.update_tally()
   }
 
-  last_record = bytes.encode(Record { entries: [], release: Release { unit: "W", plan, times: 2 } })
-  (file, start) =
-    store_files().filter_map(((name, saved)) => (name, try saved.find_bytes(last_record)))[0]
-  var saved = io.read("store/{file}")
-  at = start + each(0..last_record.size)
-  if each(false, true) { saved.truncate(at) } else { saved[at] ^= 1 }
-  io.save("store/{file}", saved)
+  last = find_record(Record { entries: [], release: Release { unit: "W", plan, times: 2 } })
+  cut_or_change(last.file, each(last.start..last.end))
   expect_damage()
 }
 
