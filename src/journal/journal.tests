@@ -72,13 +72,13 @@ fn overlapping_batches() -> List<List<Entry>> {
   ]
 }
 
-// Commits the batches in turn with checkpoints between them, and logs each acknowledgment.
+// Commits the batches in turn with checkpoints between them, and logs each one.
 fn commit_with_checkpoints() {
   var journal = open("store")
   journal.log.set_checkpoint_size(1)
   for number, entries in overlapping_batches() {
     _ = journal.commit(batch_of(entries))
-    Log.line("acknowledged {number}")
+    Log.line("confirmed {number}")
   }
 
   journal.update_tally()
@@ -97,8 +97,9 @@ fn check_recovery(acknowledged: Int) {
   expect stored() == first_batches(3)
 }
 
-fn count_acknowledged(lines: [Text]) -> Int {
-  [0, 1, 2].count(number => lines.has("acknowledged {number}"))
+// Returns how many of the three batches, or of the three releases, were logged.
+fn count_confirmed(lines: [Text]) -> Int {
+  [0, 1, 2].count(number => lines.has("confirmed {number}"))
 }
 
 test "a checkpoint replaces the log, and keeps every history" {
@@ -159,40 +160,52 @@ test "a checkpoint keeps every kind of rundown" (earlier: List<Entry>, later: Li
   expect_damage()
 }
 
-test "a power loss at any write keeps the acknowledged batches" with Log = FakeLog.new() {
-  changes = each(0..80)
-  Disk.power_loss_after = changes
-  commit_with_checkpoints() catch _ {}
-  acknowledged = count_acknowledged(Log.lines)
+// Tries the work with the power failing at each of its writes, and returns whether it finished. It
+// has to make fewer than `limit`, or some would go untried.
+fn lose_power_at_each_write<E>(limit: Int, work: fn() fails E) -> Bool {
+  writes = each(0..limit)
+  Disk.power_loss_after = writes
+  work() catch _ {
+    expect writes < limit - 1
+    return false
+  }
 
-  // So every write has been tried.
-  if changes == 79 {
+  true
+}
+
+// Does the same with a kill. `Disk.at_snapshot` then gives the disk as the kill would leave it.
+fn kill_at_each_write<E>(limit: Int, work: fn() fails E) {
+  writes = each(0..limit)
+  Disk.snapshot_at = writes
+  work()
+  if writes == limit - 1 { expect not Disk.has_snapshot() }
+}
+
+test "a power loss at any write keeps the acknowledged batches" with Log = FakeLog.new() {
+  is_done = lose_power_at_each_write(80, () => commit_with_checkpoints())
+  Disk.restart(each(0..10))
+  if is_done {
     expect tally.read("store") == Tally { rundowns: first_batches(3).size }
   }
 
-  Disk.restart(each(0..10))
-  check_recovery(acknowledged)
+  check_recovery(count_confirmed(Log.lines))
 }
 
 test "kills and disk faults keep the acknowledged batches" with Log = FakeLog.new() {
   simulate(() => sim.with_crashes(() => commit_with_checkpoints() catch _ {}))
   Disk.restart(Sim.below(9))
-  check_recovery(count_acknowledged(Log.lines))
+  check_recovery(count_confirmed(Log.lines))
 }
 
 // A run that's killed after a failed sync leaves a record that reads back, but that no later sync
 // will save. Only a repair makes it safe, and that needs room on the disk.
 test "a batch that's sent again after a kill is only acknowledged once it's safe" {
   entries = List.filled_by(500, second => entry("a", second))
-  changes = each(0..12)
   {
     var journal = open("store")
     Disk.failing_syncs = 1
-    Disk.snapshot_at = changes
-    expect journal.commit(batch_of(entries)) fails _
+    kill_at_each_write(12, () => { expect journal.commit(batch_of(entries)) fails _ })
   }
-
-  if changes == 11 { expect not Disk.has_snapshot() }  // So every write has been tried.
 
   with Fs, Disk, FileInfo, FileControl = Disk.at_snapshot() {
     Fs.free_bytes = 0
@@ -389,25 +402,18 @@ test "a checkpoint from an earlier version, which begins with an empty record, s
 }
 
 test "a kill and then a power loss can't leave a new store looking damaged" {
-  changes = each(0..50)
-  Disk.snapshot_at = changes
-  _ = open("store")
-  if changes == 49 { expect not Disk.has_snapshot() }  // So every write has been tried.
+  kill_at_each_write(50, () => { _ = open("store") })
 
   with Fs, Disk, FileInfo, FileControl = Disk.at_snapshot() {
     expect not is_damaged()
 
     // Until the log has both of its files, the next run may also lose power at any write.
-    later_changes = if io.exists("store/rundowns.1") { 49 } else { each(0..50) }
-    Disk.power_loss_after = later_changes
-    is_made = {
+    is_made = if io.exists("store/rundowns.1") {
       _ = open("store")
       true
-    } catch _ {
-      false
+    } else {
+      lose_power_at_each_write(50, () => { _ = open("store") })
     }
-
-    if later_changes == 49 { expect is_made }
 
     Disk.restart(each(0..10))
     expect not is_damaged()
@@ -418,10 +424,7 @@ test "a kill and then a power loss can't leave a new store looking damaged" {
 
 test "a batch that's sent again after a kill is in the tally for good" {
   _ = open("store")
-  changes = each(0..30)
-  Disk.snapshot_at = changes
-  _ = keep([entry("a", 1)])
-  if changes == 29 { expect not Disk.has_snapshot() }  // So every write has been tried.
+  kill_at_each_write(30, () => { _ = keep([entry("a", 1)]) })
 
   with Fs, Disk, FileInfo, FileControl = Disk.at_snapshot() {
     _ = keep([entry("a", 1)])
@@ -487,7 +490,7 @@ fn release_with_checkpoints() {
   for number, (unit, highest, position) in three_releases() {
     journal.release(unit, plan_up_to(highest), Set.of([position]))
     journal.update_tally()
-    Log.line("acknowledged {number}")
+    Log.line("confirmed {number}")
     journal.log.set_checkpoint_size(1)  // Only now, so that the first checkpoint has a release.
   }
 }
@@ -525,19 +528,9 @@ fn check_releases(confirmed: Int) {
 }
 
 test "a power loss at any write keeps the confirmed releases" with Log = FakeLog.new() {
-  changes = each(0..110)
-  Disk.power_loss_after = changes
-  is_done = {
-    release_with_checkpoints()
-    true
-  } catch _ {
-    false
-  }
-
-  if changes == 109 { expect is_done }  // So every write has been tried.
-
+  _ = lose_power_at_each_write(110, () => release_with_checkpoints())
   Disk.restart(each(0..10))
-  check_releases(count_acknowledged(Log.lines))
+  check_releases(count_confirmed(Log.lines))
 }
 
 test "kills and disk faults keep the confirmed releases" with Log = FakeLog.new() {
@@ -549,7 +542,7 @@ test "kills and disk faults keep the confirmed releases" with Log = FakeLog.new(
   }))
 
   Disk.restart(Sim.below(9))
-  check_releases(count_acknowledged(Log.lines))
+  check_releases(count_confirmed(Log.lines))
 }
 
 test "a log that has lost a release is damaged, even if the unit had an earlier one" {
