@@ -1,7 +1,7 @@
 import random
 import unicode
 import rules/naming { Screw }
-import ./notes { Note, first_bad_line, noted_file }
+import ./helpers { Remark, file_with_remarks, first_bad_line }
 import ./plan_file
 
 const header = "screw,time,result,torque,angle\n"
@@ -155,11 +155,11 @@ test "only the five columns that are used decide how a file is read" (
 }
 
 test "each line is a rundown, or the batch is refused at the first that isn't" (
-  heading: Note,
-  below: List<Note>,
+  heading: Remark,
+  below: List<Remark>,
 ) {
   all = [heading] + below
-  contents = noted_file(all, each("\n", "\r\n"), at => {
+  contents = file_with_remarks(all, each("\n", "\r\n"), at => {
     if at == 0 { Text(header.trim()) } else { "s{at},2025-03-04T06:00:00Z,reject,8,40" }
   })
 

@@ -1,4 +1,4 @@
-import ./notes { Note, first_bad_line, noted_file }
+import ./helpers { Remark, file_with_remarks, first_bad_line }
 
 const header = "position,min_torque,max_torque\n"
 
@@ -43,12 +43,12 @@ test "a bad row is refused with its line" {
 }
 
 test "each line is a position, or the plan is refused at the first that isn't" (
-  heading: Note,
-  first: Note,
-  below: List<Note>,
+  heading: Remark,
+  first: Remark,
+  below: List<Remark>,
 ) {
   all = [heading, first] + below
-  contents = noted_file(all, each("\n", "\r\n"), at => {
+  contents = file_with_remarks(all, each("\n", "\r\n"), at => {
     if at == 0 { Text(header.trim()) } else { "p{at},11,13" }
   })
 

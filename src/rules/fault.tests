@@ -1,17 +1,6 @@
-import ./rundown { Angle, Outcome }
+import ./helpers { at, loosen, pass, reject }
 
 const planned = Limits { min: 11, max: 13 }
-
-fn at(second: Int, outcome: Outcome, torque: Torque?, angle: Angle) -> Rundown {
-  Rundown { time: Moment.from_seconds(second), outcome, torque, angle }
-}
-
-fn pass(second: Int, torque: Torque, angle: Angle = 90) -> Rundown {
-  at(second, :pass, torque, angle)
-}
-
-fn reject(second: Int) -> Rundown { at(second, :reject, 3, 30) }
-fn loosen(second: Int, angle: Angle = -360) -> Rundown { at(second, :loosen, 99, angle) }
 
 test "only a planned screw can be missing, or have the wrong torque" {
   expect find([], planned) == :missing

@@ -1,12 +1,4 @@
-import ./rundown { Angle, Outcome }
-
-fn at(second: Int, outcome: Outcome, angle: Angle) -> Rundown {
-  Rundown { time: Moment.from_seconds(second), outcome, torque: 12.5, angle }
-}
-
-fn pass(second: Int) -> Rundown { at(second, :pass, 90) }
-fn reject(second: Int) -> Rundown { at(second, :reject, 30) }
-fn loosen(second: Int, angle: Angle = -360) -> Rundown { at(second, :loosen, angle) }
+import ./helpers { loosen, pass, reject }
 
 test "one tightening decides" {
   expect judge([pass(1)]) == :passed
@@ -25,7 +17,7 @@ test "nothing else clears a rejection" {
   expect judge([loosen(1), reject(2), pass(3)]) == :rejected
   expect judge([reject(1), pass(2), loosen(3)]) == :rejected
   expect judge([reject(1), loosen(2, each(0.00, 0.01)), pass(3)]) == :rejected
-  expect judge([reject(1), at(2, :pass, -360), pass(3)]) == :rejected
+  expect judge([reject(1), pass(2, angle: -360), pass(3)]) == :rejected
 }
 
 test "a new rejection needs a new loosening" {
