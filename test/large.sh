@@ -1,14 +1,11 @@
 #!/bin/sh
 # Runs the built program, $PROGRAM, on a lot of data: killed part way, and several runs at once.
 set -eu
+. "$(dirname "$0")/helpers.sh"
 
 everything='--from 2025-01-01T00:00:00Z --to 2026-01-01T00:00:00Z'
 batches=${BATCHES:-40}
 rows=5000
-
-expect_equal() {
-  [ "$2" = "$3" ] || { echo "$1: expected $3, but got $2"; exit 1; }
-}
 
 count_held() {
   "$PROGRAM" export "$1" $everything > export.csv
@@ -100,9 +97,7 @@ truncate -s 100000 one/rundowns.1
 echo 0 > one/tally
 cp -R one found
 for command in 'history one X' 'ingest one long'; do
-  code=0
-  "$PROGRAM" $command > out 2> err || code=$?
-  expect_equal "the exit code of $command" "$code" 2
+  expect_exit 2 "$PROGRAM" $command
   grep -q 'damaged: .* restore a copy, or ingest the batches into a new store$' err || { cat err; exit 1; }
 done
 diff -r one found

@@ -2,10 +2,7 @@
 # Releases units from a million rundowns with the built program, $PROGRAM: killed part way, and
 # several runs at once.
 set -eu
-
-expect_equal() {
-  [ "$2" = "$3" ] || { echo "$1: expected $3, but got $2"; exit 1; }
-}
+. "$(dirname "$0")/helpers.sh"
 
 count_units() {
   timeout 60 "$PROGRAM" units store > units
@@ -56,10 +53,8 @@ mv plan.csv moved.csv
 expect_equal 'recalled' "$(count_units recall)" 1
 expect_equal 'its fault' "$(grep '^ ' units)" '  VIN7/door/3: torque 14.200 Nm'
 
-code=0
-"$PROGRAM" release store moved.csv VIN7 > answers || code=$?
-expect_equal 'the exit code of a held unit' "$code" 1
-printf 'VIN7: held\n  VIN7/door/3: torque 14.200 Nm\n' | diff - answers
+expect_exit 1 "$PROGRAM" release store moved.csv VIN7
+printf 'VIN7: held\n  VIN7/door/3: torque 14.200 Nm\n' | diff - out
 
 # The option may even come before the store and the plan, which are all that the program may open.
 { cat moved.csv; seq -f 'tow/%g,80,90' 1 100; } > full.csv
