@@ -85,10 +85,18 @@ mkdir whole
 { echo screw,time,result,torque,angle; seq -f 'V%.0f/a,2025-03-04T06:00:00Z,pass,12,90' 150000; } > whole/1.csv
 for lost in 100 100000; do
   "$PROGRAM" ingest "cut$lost" whole > acknowledged 2> err
-  truncate -s "-$lost" "$(ls -S "cut$lost"/rundowns.? | head -n 1)"
+
+  # The file ends in padding, so the cut is measured from the last row's name.
+  log="cut$lost/rundowns.0"
+  last_row=$(grep -abo V150000/a "$log" | cut -d : -f 1)
+  truncate -s $((last_row - lost)) "$log"
+  expect_exit 2 "$PROGRAM" rejected "cut$lost"
+  expect_text err 'it has 0 of its 150000 rundowns'
+
   echo 0 > "cut$lost/tally"
   "$PROGRAM" rejected "cut$lost"
-  "$PROGRAM" ingest "cut$lost" whole > acknowledged 2> err
+  expect_exit 0 "$PROGRAM" ingest "cut$lost" whole
+  expect_text out 'acknowledged 1.csv: 150000 new, 0 already held'
   expect_equal 'held after a rescue' "$(count_held "cut$lost")" 150000
 done
 
