@@ -1,91 +1,162 @@
 # Rundown Journal Engine
 
-`rundown` keeps each screw's rundowns in a folder, gives the screw's verdict, and recovers by itself
-after a crash. A re-tightening supersedes a rejection only if a loosening with a negative angle was
-recorded between the two. Rundowns may arrive in any order, and more than once. It also releases
-units against a plan, and shows which of them later need recalling.
+On an assembly line, electric nutrunners tighten every screw and report each turn as a *rundown*: its
+time, its torque, its angle and whether it passed. The line's controller drops the rundowns into a
+folder, in CSV files called *batches*.
 
-## Running it
+The command `rundown` keeps them in a folder of its own, the *store*, which recovers by itself after a
+crash. Quality engineers can then ask for any screw's history and verdict. It also releases each
+*unit*, such as a car, whose screws meet a *plan*, and shows which units later need recalling.
 
-    stet release -o out/rundown
+Its main rule is that a rejected screw stays rejected until it has been loosened, by a negative angle,
+and then tightened again. Only the rundowns' times count, so they may arrive in any order, and more
+than once.
 
-    mkdir inbox
-    cat > inbox/0600.csv <<END
-    screw,time,result,torque,angle
-    door-1,2027-01-07T06:00:00Z,reject,8.1,41.5
-    door-1,2027-01-07T06:02:00Z,pass,12,90.25
-    door-1,2027-01-07T06:01:00Z,loosen,,-360
-    door-2,2027-01-07T06:00:30Z,reject,7.9,38
-    END
+## From a batch to a release
+Build the program with `stet release -o out/rundown`. Then write a batch, and have `ingest` keep it.
+Each screw's name is its unit, a slash, and its position in that unit.
 
-    out/rundown ingest store inbox      # acknowledged 0600.csv: 4 new, 0 already held
-    out/rundown history store door-1    # door-1: passed, then its rundowns and total angle
-    out/rundown rejected store          # door-2
-    out/rundown export store --from 2027-01-07T06:00:00Z --to 2027-01-07T14:00:00Z
+```sh
+mkdir inbox
+cat > inbox/2025-03-04-0600.csv <<END
+screw,time,result,torque,angle
+VIN6/door,2025-03-04T06:00:00Z,reject,8.1,41.5
+VIN6/door,2025-03-04T06:01:00Z,loosen,,-360
+VIN6/door,2025-03-04T06:02:00Z,pass,12,90.25
+VIN6/hinge,2025-03-04T06:03:00Z,pass,22,85
+VIN7/door,2025-03-04T06:10:00Z,reject,7.9,38
+END
+out/rundown ingest store inbox
+```
+```text
+journal: rundowns wasn't in store, so a new empty one was created there
+acknowledged 2025-03-04-0600.csv: 5 new, 0 already held
+```
 
-- **A batch** is a .csv file with those five columns, ending in a line break. Times need a zone,
-  torque is in newton metres with up to 3 decimals, and angles are in degrees with up to 2. Only a
-  loosening may leave out its torque. One bad row refuses the whole batch, but not the others.
-- **A row** has to be on one line. A cell may be quoted, but a line break in any cell refuses the
-  batch, even in the header or an ignored column. The message gives the line where that row begins.
-- **A time** may be at most ten minutes ahead of the station's clock when its batch is read. A row
-  with a later one is bad. That's the only check on clocks: one that's behind, or only a little ahead,
-  goes unnoticed, and a refused batch is accepted once its times have come, so take a misdated one out
-  of the inbox. Rundowns that are already in a store count whatever their times are.
-- **`ingest`** never changes the inbox, and is safe to run again at any time. You can delete a
-  complete batch once its `acknowledged` line has been printed. **But keep the batches, or a copy of
-  the store, somewhere else.** Only they can put back what a damaged store has lost, and some cuts in
-  its log lose the whole store, as "Rescuing a store" explains.
-- **A verdict** is `rejected` while any rejection is still open. Otherwise it's `passed`, or `loose`
-  if the screw hasn't been tightened since it was last loosened.
-- **`export`** prints CSV, with the rundowns from `--from` up to but not including `--to`. Each row
-  has its screw's current verdict, and says whether a rejection is `open` or `superseded`.
-- **Commands take turns,** in the order that they began to wait. So a report or a `release` that
-  starts a second or more after an `ingest` began to wait goes after it, and later reports can't keep
-  either of those out. Reports run side by side, and need only read the store. A waiting command that's
-  killed holds up nobody. The order relies on Linux's locks, and on every command being of this build
-  or a later one.
-- **The exit code** is 1 for a refused batch, an unknown screw or a held unit, and 2 for any other
-  failure.
-- **A damaged store,** such as an unfinished copy, gives no verdicts. It's noticed because its file
-  `tally` counts every rundown that was acknowledged and every release that was printed, and a log
-  without that file is damaged too. No command changes a damaged store. Copy a store between runs of
-  `ingest` and `release`.
+VIN6's door screw was loosened and tightened again, so its rejection no longer counts.
 
-### Releasing units
-In `VIN7/door/1`, the unit is `VIN7` and the position is `door/1`. A screw with no `/`, or nothing
-before it, has no unit. A screw's name or a plan's position is bad if it has any kind of space at
-either end, or directly before or after a `/`.
+```sh
+out/rundown history store VIN6/door
+```
+```text
+VIN6/door: passed
+2025-03-04T06:00:00.000Z  reject    8.100 Nm     41.50 deg  superseded
+2025-03-04T06:01:00.000Z  loosen           -   -360.00 deg
+2025-03-04T06:02:00.000Z  pass     12.000 Nm     90.25 deg
+total angle: -228.25 deg
+```
 
-    cat > plan.csv <<END
-    position,min_torque,max_torque
-    door/1,11,13
-    hinge,20,25
-    END
+Now write a plan, which says what screws a unit has to have and at what torques, and ask to release
+both units. VIN6 meets the plan. VIN7 is held, and its faults are listed.
 
-    out/rundown release store plan.csv VIN6 VIN7    # VIN6: released, VIN7: held, and its faults
-    out/rundown units store                         # VIN6: released, VIN7: not released
-    out/rundown release store plan.csv VIN8 --without hinge    # VIN8 was built without a hinge
+```sh
+cat > plan.csv <<END
+position,min_torque,max_torque
+door,11,13
+hinge,20,25
+END
+out/rundown release store plan.csv VIN6 VIN7
+```
+```text
+VIN6: released
+VIN7: held
+  VIN7/door: rejected
+  VIN7/hinge: missing
+```
 
-- **A plan** has those three columns, and follows a batch's rules. It needs at least one row, and
-  can't repeat a position or have a minimum above its maximum.
-- **A fault** is the first of these that applies to one of a unit's screws: `missing`, if it's
-  planned and has no rundowns; `rejected` or `loose`, if that's its verdict, planned or not; and
-  `torque 14.200 Nm`, if it's planned and has a pass outside its limits that hasn't been superseded
-  as a rejection would be. The limits themselves are allowed.
-- **`release`** answers the units in the order given, and holds those that have a fault. A bad plan or
-  a bad name releases nothing. Put `--` before names that could begin with a dash. `released` is
-  printed once it would survive a power loss, and the store keeps the plan with it. Releasing a unit
-  again replaces its plan, and holding it changes nothing.
-- **`--without POSITION`** says that all the units in this run were built without that position, so
-  its screw isn't `missing`. If a unit has rundowns there after all, they're judged as usual, against
-  the plan's limits too. Give it once for each position, before, between or after the units, but ahead
-  of any `--`. Each has to be exactly one of the plan's, so `tow` doesn't stand for `tow/1`, and one
-  position has to be left. Otherwise the exit code is 2, and nothing is released. The store keeps what
-  a release skipped with its plan, and a later release of that unit goes only by its own `--without`.
-- **`units`** lists each unit that has a rundown as `released`, `not released` or `recall`. A recall is
-  a released unit that now has faults under its kept plan and what that release skipped. They follow
-  it, until rework clears them.
+## The commands
+| Command | What it does |
+|-|-|
+| `ingest STORE INBOX` | It keeps the batches that are in the folder INBOX, and makes the store if there's none. |
+| `history STORE SCREW` | It shows a screw's verdict and all of its rundowns. |
+| `rejected STORE` | It lists the screws that are still rejected. |
+| `export STORE --from TIME --to TIME` | It prints a shift's rundowns as CSV. |
+| `release STORE PLAN UNIT...` | It releases each of those units that has no fault, and holds the others. |
+| `units STORE` | It lists the units, and shows which need recalling. |
+
+The rules for verdicts, faults, releases and recalls are proved, for every input. So is the rule that
+nothing is acknowledged or released until the store's log has confirmed it. That the files then survive
+a crash is only tested, and so are the command line, the order in which commands take turns, and most
+of the printed text. "What's proved" and the sections after it give the full lists.
+
+## The fine print
+The exit code is 1 for a refused batch, an unknown screw or a held unit. It's 102 if memory runs out,
+141 if the output's reader has gone away, and 2 for any other failure. NOTES.md has the rarer cases
+that this page leaves out.
+
+### Batches
+- A batch has the example's five columns, and ends in a line break. Times need a zone, torque is in
+  newton metres with up to 3 decimals, and angles are in degrees with up to 2. Only a loosening may
+  leave out its torque. One bad row refuses the whole batch, but not the other batches.
+- A row has to be on one line. A cell may be quoted, but a line break in any cell refuses the batch,
+  even in the header or an ignored column. The message gives the line where that row begins.
+- In `VIN7/door/1`, the unit is `VIN7` and the position is `door/1`. A screw with no `/`, or nothing
+  before it, has no unit. A name is bad if it has any kind of space at either end, or directly before
+  or after a `/`.
+- A time may be at most ten minutes ahead of the station's clock when its batch is read. A row with a
+  later one is bad. That's the only check on clocks, so one that's behind, or only a little ahead, goes
+  unnoticed. A refused batch is accepted once its times have come, so take a misdated one out of the
+  inbox. Rundowns that are already in a store count whatever their times are.
+
+### The inbox
+- `ingest` never changes the inbox, and is safe to run again at any time. It takes the files in order
+  of name, and ignores names that begin with a dot or don't end in .csv. The controller should write
+  each batch under such a name, and rename it once it's complete.
+- Folders inside the inbox aren't read.
+- You can delete a complete batch once its `acknowledged` line has been printed. **But keep the
+  batches, or a copy of the store, somewhere else.** Only they can put back what a damaged store has
+  lost, and some cuts in its log lose the whole store, as "Rescuing a store" explains.
+- **The controller must never use a batch's name twice.** A file that's replaced during `ingest` is
+  acknowledged by that name, so deleting it loses the new rows.
+- A batch that's deleted while `ingest` waits for its turn is refused, with exit code 1.
+- A file that's too large for memory ends `ingest` with exit code 102, before the later batches. Take
+  it out of the inbox to let them in.
+
+### Reports
+- A screw's verdict is `rejected` while any of its rejections is still open. Otherwise it's `passed`,
+  or `loose` if the screw hasn't been tightened since it was last loosened.
+- `export` takes times such as `2025-03-04T06:00:00Z`, and prints the rundowns from `--from` up to but
+  not including `--to`. Each row has its screw's current verdict, and says whether a rejection is `open`
+  or `superseded`.
+- `units` lists each unit that has a rundown as `released`, `not released` or `recall`. A recall is a
+  released unit that now has faults under its kept plan and what that release skipped. The faults are
+  listed under it, until rework clears them.
+
+### Releases
+- A plan has the example's three columns, and follows a batch's rules on lines, columns, names and
+  torques. It needs at least one row, and can't repeat a position or have a minimum above its maximum.
+- A screw's fault is the first of these that applies. It's `missing` if it's planned and has no
+  rundowns. It's `rejected` or `loose` if that's its verdict, whether or not it's planned. And it has a
+  fault such as `torque 14.200 Nm` if it's planned, and has a pass outside its limits that hasn't been
+  superseded as a rejection would be. The limits themselves are allowed.
+- `release` answers the units in the order given. A bad plan or a bad name releases nothing. Put `--`
+  before names that could begin with a dash.
+- `released` is printed once it would survive a power loss, and the store keeps the plan with it.
+  Releasing a unit again replaces its plan, and holding it changes nothing.
+- `--without POSITION` says that all the units in this run were built without that position, so its
+  screw isn't `missing`. If a unit has rundowns there after all, they're judged as usual, against the
+  plan's limits too. The store keeps what a release skipped with its plan, and a later release of that
+  unit goes only by its own `--without`.
+- Give `--without` once for each position, before, between or after the units, but ahead of any `--`.
+  Each has to be exactly one of the plan's, so `tow` doesn't stand for `tow/1`, and one position has to
+  be left. Otherwise the exit code is 2, and nothing is released.
+
+### Commands that overlap
+Commands take turns, in the order that they began to wait. So a report or a `release` that starts a
+second or more after an `ingest` began to wait goes after it, and later reports can't keep either of
+those out. Reports run side by side, and need only read the store. A waiting command that's killed
+holds up nobody. The order relies on Linux's locks, and the earliest builds of this program don't keep
+to it.
+
+### The store's files
+- `rundowns.0` and `rundowns.1` are the *log*, to which each batch or release is added as one *record*.
+  From time to time a *checkpoint* rewrites the log from what's in memory.
+- `tally` counts every rundown that was acknowledged and every release that was printed. A store that
+  has fewer, as an unfinished copy may, is damaged, and so is a log without that file. A damaged store
+  gives no verdicts, and no command changes it. Copy a store between runs of `ingest` and `release`.
+- `rundowns.torn` may be left by a recovery. When `ingest` or `release` removes a broken record from the
+  log's end, after a crash or a rescue, it saves the first 256 KiB there for you to look at. No command
+  reads that file, and the next such recovery replaces it, so you may delete it.
 
 ### Rescuing a store
 If you have no good copy, `echo 0 > store/tally` accepts a log that has lost its end. The store opens
@@ -111,9 +182,6 @@ that syncs quickly, and `units` about one. Each release has its own copy of its 
 those add about 20 MB of disk and 90 MB of memory.
 
 ## What's proved
-A store keeps its data in a *log*, to which each batch or release is added as one *record*. From time
-to time a *checkpoint* rewrites the log from what's in memory.
-
 The proofs cover the rules below, but these jobs around them are only tested:
 - Reading the command line, and passing its store, plan, names, times and `--without` to the command.
 - Splitting a batch or a plan into a header and rows, accepting a good file, and refusing a bad name
@@ -209,5 +277,10 @@ Besides the jobs named above:
 - The reports and `release` from end to end, which are compared line by line with a plain model.
 
 ## The code
-src/rules has the rules for verdicts, faults and recalls, src/journal the files and recovery, and
-src/command what the commands read and print.
+- src/rules has the rules for names, verdicts, faults and recalls.
+- src/journal has the store's files, recovery and the search for damage.
+- src/command has what the commands read and print, and src/main.stet reads the command line.
+- A module's tests are beside it. Those in src/end_to_end run whole commands on a simulated machine,
+  with the helpers in src/main.tests, and the scripts in test/ run the built program.
+
+To check a change, run `stet prove --thorough`, and then `stet test --thorough --scripts`.

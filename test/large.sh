@@ -97,6 +97,7 @@ for lost in 100 100000; do
   "$PROGRAM" rejected "cut$lost"
   expect_exit 0 "$PROGRAM" ingest "cut$lost" whole
   expect_text out 'acknowledged 1.csv: 150000 new, 0 already held'
+  rm "cut$lost/rundowns.torn"  # Recovery left it, and README.md says that it may go.
   expect_equal 'held after a rescue' "$(count_held "cut$lost")" 150000
 done
 

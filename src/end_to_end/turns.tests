@@ -186,6 +186,21 @@ test "a command that has waited ten seconds behind another says so, once" with s
   })
 }
 
+test "a batch that's deleted while ingest waits is refused" with scenarios {
+  with_empty_store(() => {
+    ingesting = during_a_report(() => {
+      waiting = line_up("ingest store early")
+      scenarios.remove_file("early/1.csv")
+      waiting
+    })
+
+    expect outcome(ingesting) == CommandResult {
+      exit_code: 1,
+      stderr: "rundown: 1.csv was refused: \"early/1.csv\": no such file or folder\n",
+    }
+  })
+}
+
 test "a report waits even for the ingest that makes the store" with scenarios {
   with_no_store(() => {
     write_file("store/readme", "")
