@@ -145,8 +145,8 @@ that this page leaves out.
 Commands take turns, in the order that they began to wait. So a report or a `release` that starts a
 second or more after an `ingest` began to wait goes after it, and later reports can't keep either of
 those out. Reports run side by side, and need only read the store. A waiting command that's killed
-holds up nobody. The order relies on Linux's locks, and the earliest builds of this program don't keep
-to it.
+holds up nobody. The order relies on Linux's locks, and a build from before commands were queued
+doesn't keep to it.
 
 ### The store's files
 - `rundowns.0` and `rundowns.1` are the *log*, to which each batch or release is added as one *record*.
