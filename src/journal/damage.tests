@@ -30,13 +30,17 @@ pub fn is_damaged() -> Bool {
 }
 
 // After the last record of a log there's only a line that gives its length, and then padding.
-data SavedRecord { file: Path, start: Int, end: Int }
+data SavedRecord { file: Text, start: Int, end: Int }
+
+// These helpers go straight to the fake disk. A thorough run damages what `io.read` returns, and
+// one wrong byte in the padding would give a test tens of thousands more places to cut.
+fn contents_of(file: Str) -> List<u8> { Fs.files.get(file) else panic("the store has that file") }
 
 fn find_record(record: Record) -> SavedRecord {
   saved = bytes.encode(record)
-  for (name, contents) in store_files() {
-    if contents.find_bytes(saved) is some(start) {
-      return SavedRecord { file: "store/{name}", start, end: start + saved.size }
+  for file in ["store/rundowns.0", "store/rundowns.1"] {
+    if contents_of(file).find_bytes(saved) is some(start) {
+      return SavedRecord { file, start, end: start + saved.size }
     }
   }
 
@@ -48,13 +52,13 @@ fn last_batch() -> SavedRecord {
   find_record(Record { entries: overlapping_batches()[1][1..] })
 }
 
-fn cut_short(file: Path, size: Int) { io.save(file, io.read(file)[..size]) }
+fn cut_short(file: Str, size: Int) { Fs.write_file(file, contents_of(file)[..size]) }
 
 // Tries both ways to spoil a byte: ending the file there, and changing one of its bits.
-fn cut_or_change(file: Path, at: Int) {
-  var saved = io.read(file)
+fn cut_or_change(file: Str, at: Int) {
+  var saved = contents_of(file)
   if each(false, true) { saved.truncate(at) } else { saved[at] ^= 1 }
-  io.save(file, saved)
+  Fs.write_file(file, saved)
 }
 
 test "a log that's cut short or has a wrong byte is damaged" {
@@ -114,7 +118,7 @@ test "a copy without its tally gives no verdicts, however much of the log it has
   fill_store(each(false, true))
   io.remove("store/tally")
   file = last_batch().file
-  end = io.read(file).find_last_where(byte => byte != 0) else panic("it has records")
+  end = contents_of(file).find_last_where(byte => byte != 0) else panic("it has records")
   cut_short(file, each(0..=end))
   expect_damage()
 }
